@@ -1,0 +1,18 @@
+// The things that can strike the plank.
+import ./skeleton { Side }
+
+// Each finger of the drumming hand strikes at its own place, and harder than the one before.
+pub table Tap | label: Str | x: F64 | speed: F64 {
+  tick        | "Tick"     | 236.0  | 1050.0
+  pat         | "Pat"      | 278.0  | 1400.0
+  rap         | "Rap"      | 320.0  | 1800.0
+  thump       | "Thump"    | 362.0  | 2250.0
+}
+
+// `reach` is how far in front of the ankle that part of the sole is.
+pub table Part | reach: F64 {
+  heel         | -13.0
+  toe          | 40.0
+}
+
+pub data Contact { side: Side, part: Part }

@@ -1,0 +1,99 @@
+// The springy plank, which is clamped at its left end. Only this module can make a Knock, so every
+// knock comes from `Plank.tap` or `Plank.meet`.
+import math { tau }
+import ./contact { Contact, Tap }
+import ./geometry { Point }
+
+pub const clamp_x = 150.0
+pub const tip_x = 910.0
+pub const rest_y = 520.0
+
+const radians_per_second = 5.5 * tau
+const damping = 0.14
+const mass = 25.0
+
+// A sole has to lift this far before it can knock again, which keeps a resting foot quiet.
+const clearance = 3.0
+const quietest_speed = 130.0
+const loudest_speed = 2250.0
+
+pub type Source = hand(Tap) | foot(Contact)
+
+// `force` runs from 0 to 1, and `time` is in milliseconds since the dance began.
+pub type Knock {
+  pub readonly source: Source,
+  pub readonly x: F64,
+  pub readonly force: F64,
+  pub readonly time: Int,
+}
+  claim clamp_x <= @x <= tip_x
+  claim 0.0 < @force <= 1.0
+
+// How far the tip is below its resting place, and how fast it's going down.
+pub type Plank { bend: F64 = 0.0, speed: F64 = 0.0 }
+
+pub fn Plank.new() -> Plank { Plank {} }
+
+// How far out along the plank `x` is, from 0 at the clamp to 1 at the tip.
+pub fn along(x: F64) -> F64 { ((x - clamp_x) / (tip_x - clamp_x)).clamp(0.0, 1.0) }
+
+// How much of the tip's movement reaches `x`. This is the curve of a beam that's loaded at its end.
+fn share(x: F64) -> F64 {
+  out = along(x)
+  out * out * (3.0 - out) / 2.0
+}
+
+pub fn Plank.surface(self, x: F64) -> F64 { rest_y + @bend * share(x) }
+
+pub fn Plank.speed_at(self, x: F64) -> F64 { @speed * share(x) }
+
+pub fn Plank.touches(self, spot: Point) -> Bool {
+  clamp_x <= spot.x <= tip_x and spot.y >= @surface(spot.x)
+}
+
+// How much faster the surface at `x` moves for each unit of a push there.
+pub fn give(x: F64) -> F64 { share(x) * share(x) / mass }
+
+pub fn Plank.push_down(edit self, x: F64, impulse: F64) { @speed += impulse * share(x) / mass }
+
+pub fn Plank.spring(edit self, seconds: F64) {
+  @speed -= (radians_per_second * @bend + 2.0 * damping * @speed) * radians_per_second * seconds
+  @bend += @speed * seconds
+}
+
+// The plank takes on the finger's speed, less what its bend already stores. So no roll of taps,
+// however fast, bends it further than one thump can.
+pub fn Plank.tap(edit self, tap: Tap, time: Int) -> Knock {
+  claim result.source == :hand(tap) and result.x == tap.x and result.time == time
+
+  stored = @bend * radians_per_second
+  @speed = max(@speed, max(tap.speed * tap.speed - stored * stored, 0.0).sqrt())
+  Knock { source: :hand(tap), x: tap.x, force: force_of(tap.speed), time }
+}
+
+// A heel or a toe at one moment. `speed` is how fast it's closing on the plank.
+pub data Approach { contact: Contact, spot: Point, speed: F64 }
+
+// Gives the knock that a heel or a toe makes now, if any. `is_lifted` remembers whether it has been
+// clear of the plank since it last touched.
+pub fn Plank.meet(self, sole: Approach, edit is_lifted: Bool, time: Int) -> Knock? {
+  claim (result is not none)
+    == (old is_lifted and @touches(sole.spot) and sole.speed >= quietest_speed)
+  claim if result is some(knock) {
+    knock.source == :foot(sole.contact) and knock.x == sole.spot.x and knock.time == time
+  }
+
+  // One landing never knocks twice.
+  claim if @touches(sole.spot) { not is_lifted }
+
+  if not @touches(sole.spot) {
+    if sole.spot.y < @surface(sole.spot.x) - clearance { is_lifted = true }
+    return none
+  }
+
+  has_landed = replace(edit is_lifted, false)
+  if not (has_landed and sole.speed >= quietest_speed) { return none }
+  Knock { source: :foot(sole.contact), x: sole.spot.x, force: force_of(sole.speed), time }
+}
+
+fn force_of(speed: F64) -> F64 { min(speed / loudest_speed, 1.0) }
