@@ -16,3 +16,10 @@ pub table Part | reach: F64 {
 }
 
 pub data Contact { side: Side, part: Part }
+
+pub const all = [
+  Contact { side: :left, part: :heel },
+  Contact { side: :left, part: :toe },
+  Contact { side: :right, part: :heel },
+  Contact { side: :right, part: :toe },
+]

@@ -11,6 +11,7 @@ pub table Side | offset: F64 {
 // The two long pieces of a limb are of one length, and the foot or the hand hangs below them.
 pub const leg_piece = 84.0
 pub const arm_piece = 56.0
+pub const sole_depth = 20.0
 
 const hip_spread = 13.0
 const shoulder_spread = 17.0

@@ -1,0 +1,74 @@
+import ./contact { Part }
+
+pub fn pass(edit dance: Dance, hold: Hold, milliseconds: Int) -> List<Knock> {
+  var knocks = List<Knock>()
+  for _ in 0..milliseconds { knocks += dance.tick(hold) }
+  knocks
+}
+
+pub fn settled(hold: Hold) -> Dance {
+  var dance = Dance()
+  _ = pass(edit dance, hold, 6000)
+  dance
+}
+
+// The knocks that his feet make in answer to twenty steady taps.
+fn answer_to(hold: Hold, tap: Tap) -> List<Knock> {
+  var dance = settled(hold), knocks = List<Knock>()
+  for _ in 0..20 {
+    _ = dance.tap(tap)
+    knocks += pass(edit dance, hold, 400)
+  }
+
+  knocks
+}
+
+fn count_of(knocks: [Knock], part: Part) -> Int {
+  knocks.count(knock => knock.source is :foot(sole) and sole.part == part)
+}
+
+test "plain beats come back as a clatter from both heels and both toes" {
+  knocks = answer_to(Hold {}, Tap.all[each(0..4)])
+  expect knocks.size > 50
+  for sole in contact.all { expect knocks.any(knock => knock.source == :foot(sole)) }
+}
+
+test "lifted clear of the plank, he makes no sound however hard it's thumped" {
+  expect answer_to(Hold { height: 100, lean: each(-100, 0, 100) }, :thump).is_empty()
+}
+
+test "leaning back favors his heels, and leaning forward or rising favors his toes" {
+  back = answer_to(Hold { height: -40, lean: -100 }, :tick)
+  expect count_of(back, :heel) > count_of(back, :toe)
+  for hold in [Hold { lean: 100 }, Hold { height: 40 }] {
+    knocks = answer_to(hold, :tick)
+    expect count_of(knocks, :toe) > 3 * count_of(knocks, :heel)
+  }
+}
+
+test "left alone, he falls silent" {
+  hold = Hold { height: each(-100, -30, 0, 20), lean: each(-100, 0, 100) }
+  var dance = Dance()
+  _ = dance.tap(:thump)
+  _ = pass(edit dance, hold, 6000)
+  expect pass(edit dance, hold, 3000).is_empty()
+}
+
+test "however he's played, he stays on his stick and above the plank" (
+  moves: List<(Hold, Tap?, u8)>,
+) {
+  var dance = Dance()
+  for (hold, tap, pause) in moves {
+    if tap is some(finger) { _ = dance.tap(finger) }
+    for _ in 0..pause {
+      _ = dance.tick(hold)
+      expect 500.0 < dance.doll.hips.x < 800.0 and 150.0 < dance.doll.hips.y < 450.0
+      for sole in contact.all {
+        spot = dance.doll.spot(sole)
+
+        // The plank is drawn 14 thick.
+        expect spot.y < dance.plank.surface(spot.x) + 14.0
+      }
+    }
+  }
+}

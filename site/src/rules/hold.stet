@@ -1,0 +1,30 @@
+// How the player is holding the doll's stick.
+import ./geometry { Point, point }
+import ./plank
+import ./skeleton { leg_piece, sole_depth }
+
+pub type Percent = Int where -100 <= it <= 100
+
+// At a height of 0 his soles just meet the resting plank. A positive lean tips him forward.
+pub data Hold { height: Percent = 0, lean: Percent = 0 }
+
+const home_x = 645.0
+const furthest_reach = 45.0
+const steepest_lean = 0.32
+
+// The pins are snug enough that his limbs hang partway between plumb and the line of his body.
+pub const limb_lean = 0.7
+
+pub fn Hold.angle(self) -> F64 { steepest_lean * F64(@lean) / 100.0 }
+
+// Where the stick is trying to keep his hips.
+pub fn Hold.hips(self) -> Point {
+  standing = (2.0 * leg_piece + sole_depth) * (@angle() * limb_lean).cos()
+  point(home_x + furthest_reach * F64(@lean) / 100.0, plank.rest_y - standing - @lift())
+}
+
+// A small change matters most near the plank, so he rises slowly at first and then quickly.
+fn Hold.lift(self) -> F64 {
+  height = F64(@height) / 100.0
+  26.0 * height + 50.0 * max(height, 0.0).powi(4)
+}
