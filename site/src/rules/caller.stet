@@ -1,0 +1,50 @@
+// The caller hears each move in turn, and names a step the moment that it's complete.
+import ./steps { Move, Step, longest_pattern, matches, spells }
+
+// Only this module can make a Call, so no caption names a step that wasn't danced.
+pub type Call { pub readonly step: Step, pub readonly moves: List<Move> }
+  claim spells(@moves, @step)
+
+// `unnamed` is the latest few moves that aren't yet part of any step.
+pub type Caller { unnamed: List<Move> = [] }
+  claim @unnamed.size < longest_pattern
+
+pub fn Caller.new() -> Caller { Caller {} }
+
+pub fn Caller.hear(edit self, move: Move) -> Call? {
+  spec heard = old @unnamed + [move]
+
+  // A step is made of the very latest moves, and no move counts toward two steps.
+  claim if result is some(call) {
+    call.moves.size <= heard.size
+      and call.moves == heard[heard.size - call.moves.size..]
+      and @unnamed.is_empty()
+  }
+
+  // No step goes unnamed, and no move is forgotten while it could still be part of one.
+  claim if result is none {
+    every step: Step {
+      every start in 0..heard.size { not spells(heard[start..], step) }
+    }
+  }
+
+  claim if result is none {
+    @unnamed == heard[max(heard.size + 1 - longest_pattern, 0)..]
+  }
+
+  moves = @unnamed + [move]
+  call = ending(moves)
+  @unnamed = if call is none { moves[max(moves.size + 1 - longest_pattern, 0)..] } else { [] }
+  call
+}
+
+// The step that these moves end with, if there is one.
+fn ending(moves: [Move]) -> Call? {
+  for start in 0..moves.size {
+    for step in Step.all {
+      if matches(moves[start..], step) { return Call { step, moves: moves[start..] } }
+    }
+  }
+
+  none
+}
