@@ -16,8 +16,8 @@ fn called(letters: Str) -> List<Step> {
 
 const spellings: List<(Text, Text, Step)> = [
   ("TtTt", "tTtT", :running_shuffle),
-  ("TTtt", "ttTT", :double_shuffle),
-  ("HHhh", "hhHH", :heel_shuffle),
+  ("TTt", "ttT", :toe_shuffle),
+  ("HHh", "hhH", :heel_shuffle),
   ("THth", "thTH", :rocking_roll),
   ("HTht", "htHT", :walking_roll),
   ("TtHh", "tThH", :cramp_roll),
@@ -35,7 +35,7 @@ test "each step is named, whichever foot leads, and not before its last move" {
 }
 
 test "the right contacts in the wrong order, or with a stray among them, are no step" {
-  expect called(each("TthH", "TttT", "TTHtt", "Hf", "FH", "FfBb", "TTTT", "")).is_empty()
+  expect called(each("TthH", "TtTT", "TTHtt", "Hf", "FH", "FfBb", "TTTT", "")).is_empty()
 }
 
 test "no contact counts toward two steps" {
@@ -45,8 +45,8 @@ test "no contact counts toward two steps" {
 }
 
 test "a pause of 400 ms is allowed, and a longer one breaks the step" {
-  expect called("TT.......tt") == [:double_shuffle]
-  expect called("TT........tt").is_empty()
+  expect called("TT.......t") == [:toe_shuffle]
+  expect called("TT........t").is_empty()
 }
 
 // A slow model, which looks for each spelling at the end of the letters so far.

@@ -26,5 +26,5 @@ pub fn Hold.hips(self) -> Point {
 // A small change matters most near the plank, so he rises slowly at first and then quickly.
 fn Hold.lift(self) -> F64 {
   height = F64(@height) / 100.0
-  26.0 * height + 50.0 * max(height, 0.0).powi(4)
+  20.0 * height + 56.0 * max(height, 0.0).powi(5)
 }

@@ -22,7 +22,7 @@ pub table Family | title: Str {
 
 pub table Step    | title: Str        | family: Family {
   running_shuffle | "Running shuffle" | :shuffle
-  double_shuffle  | "Double shuffle"  | :shuffle
+  toe_shuffle     | "Toe shuffle"     | :shuffle
   heel_shuffle    | "Heel shuffle"    | :shuffle
   rocking_roll    | "Rocking roll"    | :roll
   walking_roll    | "Walking roll"    | :roll
@@ -34,8 +34,8 @@ pub table Step    | title: Str        | family: Family {
 
 pub table pattern(step: Step) -> List<Beat> {
   :running_shuffle => [:lead(:toe), :other(:toe), :lead(:toe), :other(:toe)]
-  :double_shuffle  => [:lead(:toe), :lead(:toe), :other(:toe), :other(:toe)]
-  :heel_shuffle    => [:lead(:heel), :lead(:heel), :other(:heel), :other(:heel)]
+  :toe_shuffle     => [:lead(:toe), :lead(:toe), :other(:toe)]
+  :heel_shuffle    => [:lead(:heel), :lead(:heel), :other(:heel)]
   :rocking_roll    => [:lead(:toe), :lead(:heel), :other(:toe), :other(:heel)]
   :walking_roll    => [:lead(:heel), :lead(:toe), :other(:heel), :other(:toe)]
   :cramp_roll      => [:lead(:toe), :other(:toe), :lead(:heel), :other(:heel)]

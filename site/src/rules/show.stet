@@ -1,0 +1,66 @@
+// The whole performance: the dance, and the caller who watches it.
+import ./caller { Call, Caller }
+import ./contact { Tap }
+import ./dance { Dance }
+import ./hold { Hold }
+import ./plank { Knock }
+import ./skeleton { Chain, Side }
+import ./steps { Motion, Move }
+
+// A foot is flying once its ankle is within `flying_drop` of the hip's height and well out from
+// under it. It has to fall to `fallen_drop` before it can fly again.
+const flying_drop = 92.0
+const flying_reach = 75.0
+const fallen_drop = 130.0
+
+// What happened in some stretch of time, oldest first.
+pub data Events { knocks: List<Knock> = [], moves: List<Move> = [], calls: List<Call> = [] }
+
+pub type Show {
+  pub readonly dance: Dance = Dance(),
+  caller: Caller = Caller(),
+  is_flying: [Bool; 2] = [false; 2],
+}
+
+pub fn Show.new() -> Show { Show {} }
+
+pub fn Show.tap(edit self, tap: Tap) -> Events { Events { knocks: [@dance.tap(tap)] } }
+
+pub fn Show.advance(edit self, hold: Hold, milliseconds: Int) -> Events {
+  var events = Events {}
+  for _ in 0..milliseconds {
+    knocks = @dance.tick(hold)
+    for move in knocks.filter_map(move_of) + @flights() {
+      events.moves.push(move)
+      if @caller.hear(move) is some(call) { events.calls.push(call) }
+    }
+
+    events.knocks += knocks
+  }
+
+  events
+}
+
+fn move_of(knock: Knock) -> Move? {
+  :foot(sole) = knock.source else return none
+  Move { side: sole.side, motion: if sole.part == :heel { :heel } else { :toe }, time: knock.time }
+}
+
+fn Show.flights(edit self) -> List<Move> {
+  var moves = List<Move>()
+  for side in Side.all {
+    motion = takeoff(@dance.doll.leg(side), edit @is_flying[Int(side)]) else continue
+    moves.push(Move { side, motion, time: @dance.time })
+  }
+
+  moves
+}
+
+// Which way this leg's foot is flying, if it has only now got high enough.
+fn takeoff(leg: Chain, edit is_flying: Bool) -> Motion? {
+  ankle = leg.tip.pin - leg.upper.pin
+  if ankle.y > fallen_drop { is_flying = false }
+  if is_flying or ankle.y > flying_drop or ankle.x.abs() < flying_reach { return none }
+  is_flying = true
+  if ankle.x > 0.0 { :fly_front } else { :fly_back }
+}

@@ -1,0 +1,50 @@
+import ./geometry { down }
+import ./skeleton { Pose }
+
+fn straight_leg(angle: F64) -> Chain {
+  along = down.turned(angle)
+  skeleton.leg(down, :left, Pose { upper: along, lower: along, tip: along })
+}
+
+test "a foot flies once on each high swing, in the direction that it went" {
+  var is_flying = false, seen = List<Motion?>()
+  for angle in [-0.9, -1.1, -1.3, -0.75, -1.1, 0.0, 1.1] {
+    seen.push(takeoff(straight_leg(angle), edit is_flying))
+  }
+
+  expect seen == [none, :fly_front, none, none, none, none, :fly_back]
+}
+
+fn drummed(hold: Hold, tap: Tap, period: Int, beats: Int) -> Events {
+  var show = Show(), all = Events {}
+  _ = show.advance(hold, 1000)
+  for _ in 0..beats {
+    _ = show.tap(tap)
+    events = show.advance(hold, period)
+    all.knocks += events.knocks
+    all.moves += events.moves
+    all.calls += events.calls
+  }
+
+  all
+}
+
+test "the contacts that the caller hears are the knocks, in the same order" {
+  events = drummed(Hold {}, :rap, 400, 30)
+  heard = events.moves.filter(move => move.motion.is_contact)
+  expect heard.size == events.knocks.size and heard.size > 60
+  for i, knock in events.knocks {
+    :foot(sole) = knock.source else panic("nobody tapped")
+    expect heard[i].side == sole.side and heard[i].motion.name == sole.part.name
+    expect heard[i].time == knock.time
+  }
+}
+
+test "a plain, hard beat brings out shuffles, rolls and kicks, each an unbroken run of his moves" {
+  events = drummed(Hold {}, :thump, 400, 100)
+  for family in steps.Family.all { expect events.calls.any(call => call.step.family == family) }
+  for call in events.calls {
+    start = events.moves.find(call.moves[0]) else panic("he never made that move")
+    expect events.moves[start..start + call.moves.size] == call.moves
+  }
+}

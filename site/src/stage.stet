@@ -1,0 +1,54 @@
+// The stage, where the doll dances on his plank.
+import ./figure { Figure }
+import ./performance
+import ./rules/plank { Plank, tip_x }
+import ./scenery
+
+const width = 1000.0
+const height = 640.0
+
+pub view Stage() {
+  <svg id="stage" viewBox="0 0 {width} {height}" role="img" aria-label="A wooden doll on a plank">
+    <scenery.Room/>
+    <scenery.Stool/>
+    <Board plank={performance.show.dance.plank}/>
+    <scenery.Clamp/>
+    <Figure doll={performance.show.dance.doll}/>
+  </svg>
+}
+
+// The plank is a few thick strokes along the curve of its top surface, each a little lower.
+view Board(plank: Plank) {
+  curve = surface_points(plank)
+
+  <g fill="none">
+    <polyline points={curve} transform="translate(1 7)" stroke="#2b1a10" stroke-width="16"/>
+    <polyline points={curve} transform="translate(0 7)" stroke="#d9a25c" stroke-width="13"/>
+    <polyline
+      points={curve}
+      transform="translate(0 7)"
+      stroke="#a8702f"
+      stroke-dasharray="130 24 50 60"
+    />
+    <polyline
+      points={curve}
+      transform="translate(0 11)"
+      stroke="#a8702f"
+      stroke-dasharray="60 30 170 20"
+    />
+    <polyline
+      id="plank"
+      points={curve}
+      transform="translate(0 2)"
+      stroke="#f6d79e"
+      stroke-width="3"
+    />
+  </g>
+}
+
+fn surface_points(plank: Plank) -> Text {
+  List
+    .filled_by(24, i => tip_x - 38.0 * F64(i))
+    .map(x => "{x},{plank.surface(x).to_fixed(1)}")
+    .join(" ")
+}
