@@ -12,8 +12,36 @@
   --edge: #453322;
 }
 
-body { background: #17100b; color: var(--cream) }
+html, body { background: #17100b; color: var(--cream) }
 
 /* Whatever stands for one of his feet takes the color of that clog. */
 .left { --foot: var(--left-foot) }
 .right { --foot: var(--right-foot) }
+
+/* The stage is as wide as it can be while everything under it still fits in the window. */
+main {
+  display: grid;
+  grid-template-columns: minmax(0, max(40rem, (100dvh - 16.5rem) * 1000 / 640));
+  justify-content: center;
+  gap: 12px 20px;
+  padding: 16px 20px;
+  background: none;
+  color: inherit;
+}
+
+main > header { grid-column: 1 / -1; display: flex; flex-wrap: wrap; align-items: baseline; gap: 0 20px }
+main > header p { color: var(--faint) }
+main > header b { color: var(--cream); white-space: nowrap }
+h1 { font-size: 1.9rem; letter-spacing: 0 }
+
+.instrument { display: grid; gap: 10px; align-content: start; grid-template-columns: minmax(0, 1fr) }
+.proscenium { position: relative; overflow: hidden; border-radius: 12px; box-shadow: 0 0 0 1px var(--edge); container-type: inline-size }
+#stage { display: block; width: 100%; cursor: move; touch-action: none; user-select: none; -webkit-user-select: none }
+#stance { position: absolute; right: 2cqw; bottom: 0.7cqw; font-size: max(0.7rem, 1.7cqw); line-height: 1.5; pointer-events: none }
+
+.for-touch { display: none }
+
+@media (pointer: coarse) {
+  .for-mouse { display: none }
+  .for-touch { display: block }
+}

@@ -1,6 +1,9 @@
 // The stage, where the doll dances on his plank.
 import ./figure { Figure }
+import ./hands
 import ./performance
+import ./rules/geometry { point }
+import ./rules/hold { Hold }
 import ./rules/plank { Plank, tip_x }
 import ./scenery
 
@@ -8,13 +11,33 @@ const width = 1000.0
 const height = 640.0
 
 pub view Stage() {
-  <svg id="stage" viewBox="0 0 {width} {height}" role="img" aria-label="A wooden doll on a plank">
+  dance = performance.show.dance
+
+  <svg
+    id="stage"
+    viewBox="0 0 {width} {height}"
+    role="img"
+    aria-label="A wooden doll on a plank"
+    on.pointermove={follow(event)}
+    on.pointerdown={
+      follow(event)
+      if not event.touch and event.button == 0 { performance.tap(:rap) }
+    }
+    // A mouse that wanders off mustn't leave him out of the plank's reach.
+    on.pointerleave={if not event.touch { performance.set_hold(Hold {}) }}
+  >
     <scenery.Room/>
     <scenery.Stool/>
-    <Board plank={performance.show.dance.plank}/>
+    <Board plank={dance.plank}/>
     <scenery.Clamp/>
-    <Figure doll={performance.show.dance.doll}/>
+    <hands.Drumming plank={dance.plank} knocks={performance.recent.knocks} now={dance.time}/>
+    <hands.Holding doll={dance.doll}/>
+    <Figure doll={dance.doll}/>
   </svg>
+}
+
+fn follow(event: PointerEvent) {
+  performance.set_hold(Hold.from_pointer(point(event.x, event.y) * (width / event.width)))
 }
 
 // The plank is a few thick strokes along the curve of its top surface, each a little lower.

@@ -1,5 +1,5 @@
-import test_tabs { open_tab, wait }
-import ./reading { drawn_at, expect_whole, plank_tip_y }
+import test_tabs { BrowserTab, css, open_tab, wait }
+import ./reading { drawn_at, expect_whole, numbers, plank_tip_y }
 
 with test_tabs
 
@@ -10,4 +10,73 @@ test "left alone, he's drawn whole, standing on a level plank" {
   expect plank_tip_y(tab).is_near(520.0, 0.5)
   expect drawn_at(tab, ".leg.left .tip", 40.0, 20.0).y.is_near(520.0, 1.0)
   expect drawn_at(tab, ".leg.right .tip", 40.0, 20.0).y.is_near(520.0, 1.0)
+}
+
+fn hips_y(tab: BrowserTab) -> F64 { drawn_at(tab, ".body", 0.0, 0.0).y }
+
+fn stance(tab: BrowserTab) -> Text { tab.texts(css("#stance"))[0] }
+
+test "the pointer raises, lowers and leans him" {
+  tab = open_tab("/")
+  tab.point_at(css("#stage"), 645.0, 50.0)
+  wait(1s)
+  expect stance(tab) == "Lifted high, upright"
+  expect hips_y(tab).is_near(520.0 - 188.0 - 76.0, 1.0)
+
+  tab.point_at(css("#stage"), 645.0, 600.0)
+  wait(2s)
+  expect stance(tab) == "Knees bent, upright"
+  expect hips_y(tab).is_near(520.0 - 188.0 + 20.0, 4.0)
+
+  tab.point_at(css("#stage"), 990.0, 200.0)
+  wait(1s)
+  expect stance(tab) == "On tiptoe, leaning forward"
+  expect numbers(tab, "#doll .body", "transform")[2].is_near(18.3, 0.1)
+
+  tab.point_at(css("#stage"), 520.0, 300.0)
+  wait(1s)
+  expect stance(tab) == "Flat-footed, leaning back"
+  expect numbers(tab, "#doll .body", "transform")[2].is_near(-9.2, 0.1)
+}
+
+test "he stands up when the mouse leaves, but stays where a finger left him" {
+  tab = open_tab("/")
+  tab.point_at(css("#stage"), 900.0, 50.0)
+  tab.hover(css("h1"))
+  expect stance(tab) == "Flat-footed, upright"
+
+  tab.finger_down(css("#stage"), 645.0, 300.0)
+  tab.finger_move(css("#stage"), 400.0, 500.0)
+  if each(false, true) { tab.cancel_touch() } else { tab.finger_up() }
+  expect stance(tab) == "Knees bent, leaning back"
+}
+
+test "the arrow keys move him too, and stop at the ends of his range" {
+  tab = open_tab("/")
+  for _ in 0..15 { tab.press("up") }
+  for _ in 0..2 { tab.press("left") }
+  expect stance(tab) == "Lifted high, leaning back"
+  for _ in 0..3 { tab.press("down") }
+  for _ in 0..4 { tab.press("right") }
+  expect stance(tab) == "On tiptoe, leaning forward"
+}
+
+test "a key brings its own finger down, and bends the plank" {
+  tab = open_tab("/")
+  wait(2s)
+  tab.press("f")
+  wait(40ms)
+  expect plank_tip_y(tab) > 560.0
+  expect numbers(tab, ".finger-thump", "transform")[1] > 510.0
+  expect numbers(tab, ".finger-rap", "transform")[1] == 490.0
+}
+
+test "every limb is drawn on its pin all through a wild dance" {
+  tab = open_tab("/")
+  for i in 0..24 {
+    for _ in 0..3 { tab.press(["down", "left", "up", "right"][i / 3 % 4]) }
+    tab.press("f")
+    wait(170ms)
+    expect_whole(tab)
+  }
 }

@@ -3,10 +3,10 @@ import ./skeleton { Side }
 
 // Each finger of the drumming hand strikes at its own place, and harder than the one before.
 pub table Tap | label: Str | x: F64 | speed: F64 {
-  tick        | "Tick"     | 236.0  | 1050.0
-  pat         | "Pat"      | 278.0  | 1400.0
+  tick        | "Tick"     | 262.0  | 1050.0
+  pat         | "Pat"      | 291.0  | 1400.0
   rap         | "Rap"      | 320.0  | 1800.0
-  thump       | "Thump"    | 362.0  | 2250.0
+  thump       | "Thump"    | 349.0  | 2250.0
 }
 
 // `reach` is how far in front of the ankle that part of the sole is.

@@ -15,6 +15,37 @@ const steepest_lean = 0.32
 // The pins are snug enough that his limbs hang partway between plumb and the line of his body.
 pub const limb_lean = 0.7
 
+// With the pointer at `middle` he stands upright, and each percent is `per_percent` from there.
+const middle = point(home_x, 300.0)
+const per_percent = 2.5
+
+pub fn Hold.from_pointer(pointer: Point) -> Hold {
+  offset = (pointer - middle) / per_percent
+  Hold {
+    height: (-offset.y).round().to_int_clamped(-100, 100),
+    lean: offset.x.round().to_int_clamped(-100, 100),
+  }
+}
+
+pub fn Hold.nudged(self, up: Int, forward: Int) -> Hold {
+  Hold { height: (@height + up).clamp(-100, 100), lean: (@lean + forward).clamp(-100, 100) }
+}
+
+pub fn Hold.description(self) -> Text { "{height_in_words(@height)}, {lean_in_words(@lean)}" }
+
+table height_in_words(height: Percent) -> Str {
+  -100..=-25 => "Knees bent"
+  -24..=19   => "Flat-footed"
+  20..=74    => "On tiptoe"
+  else       => "Lifted high"
+}
+
+table lean_in_words(lean: Percent) -> Str {
+  -100..=-20 => "leaning back"
+  -19..=19   => "upright"
+  else       => "leaning forward"
+}
+
 pub fn Hold.angle(self) -> F64 { steepest_lean * F64(@lean) / 100.0 }
 
 // Where the stick is trying to keep his hips.

@@ -16,6 +16,18 @@ const fallen_drop = 130.0
 // What happened in some stretch of time, oldest first.
 pub data Events { knocks: List<Knock> = [], moves: List<Move> = [], calls: List<Call> = [] }
 
+pub fn Events.add(edit self, later: Events) {
+  @knocks += later.knocks
+  @moves += later.moves
+  @calls += later.calls
+}
+
+pub fn Events.forget_before(edit self, time: Int) {
+  @knocks.retain(knock => knock.time >= time)
+  @moves.retain(move => move.time >= time)
+  @calls.retain(call => call.end() >= time)
+}
+
 pub type Show {
   pub readonly dance: Dance = Dance(),
   caller: Caller = Caller(),

@@ -20,10 +20,7 @@ fn drummed(hold: Hold, tap: Tap, period: Int, beats: Int) -> Events {
   _ = show.advance(hold, 1000)
   for _ in 0..beats {
     _ = show.tap(tap)
-    events = show.advance(hold, period)
-    all.knocks += events.knocks
-    all.moves += events.moves
-    all.calls += events.calls
+    all.add(show.advance(hold, period))
   }
 
   all

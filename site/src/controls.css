@@ -1,0 +1,24 @@
+.pads { display: grid; grid-template-columns: repeat(4, 1fr); gap: 8px; flex: 1 1 20rem }
+
+.pad {
+  display: flex;
+  align-items: center;
+  justify-content: center;
+  gap: 0 8px;
+  min-height: 48px;
+  border-radius: 9px;
+  background: linear-gradient(#e9bd7c, #cf9650);
+  box-shadow: 0 4px 0 #7b4a25;
+  color: #33200f;
+  touch-action: none;
+  user-select: none;
+  -webkit-user-select: none;
+}
+
+.pad b { font-size: 1.3rem }
+.pad.lit { translate: 0 3px; background: #ffe3ac; box-shadow: 0 1px 0 #7b4a25 }
+
+@media (pointer: coarse) {
+  .pad { min-height: 72px; font-weight: 600 }
+  .pad b { display: none }
+}

@@ -1,0 +1,30 @@
+// The buttons under the stage.
+import ./keys
+import ./performance
+import ./rules/contact { Tap }
+
+const lit_milliseconds = 120
+
+pub view Pads() {
+  <div class="pads" role="group" aria-label="Drum the plank">
+    for finger in Tap.all {
+      // A drum sounds when it's pressed. A click with no count is from a key or a screen reader.
+      <button
+        class="plain pad"
+        class.lit={is_lit(finger)}
+        aria-label={finger.label}
+        aria-keyshortcuts={keys.letter(finger)}
+        on.pointerdown={if event.button == 0 { performance.tap(finger) }}
+        on.click={if event.click_count == 0 { performance.tap(finger) }}
+      >
+        <b>{keys.letter(finger)}</b>
+        {finger.label}
+      </button>
+    }
+  </div>
+}
+
+fn is_lit(finger: Tap) -> Bool {
+  since = performance.show.dance.time - lit_milliseconds
+  performance.recent.knocks.any(knock => knock.source == :hand(finger) and knock.time > since)
+}

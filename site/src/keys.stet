@@ -1,0 +1,37 @@
+// What the keyboard does.
+import ./performance
+import ./rules/contact { Tap }
+
+const nudge = 10
+
+// Each finger rests on its home key, and either hand will do.
+table keys_of(finger: Tap) -> (Str, Str) {
+  :tick  => ("A", ";")
+  :pat   => ("S", "L")
+  :rap   => ("D", "K")
+  :thump => ("F", "J")
+}
+
+pub fn letter(finger: Tap) -> Str { keys_of(finger).0 }
+
+fn finger_on(key: Str) -> Tap? {
+  Tap.all.first_where(finger => keys_of(finger).0 == key or keys_of(finger).1 == key)
+}
+
+pub fn press(event: KeyEvent) {
+  if event.ctrl or event.meta or event.alt { return }
+  match event.key {
+    "ArrowUp" => performance.set_hold(performance.hold.nudged(nudge, 0))
+    "ArrowDown" => performance.set_hold(performance.hold.nudged(-nudge, 0))
+    "ArrowLeft" => performance.set_hold(performance.hold.nudged(0, -nudge))
+    "ArrowRight" => performance.set_hold(performance.hold.nudged(0, nudge))
+    else => {
+      // On a keyboard without Latin letters, the keys in the same places work.
+      finger =
+        finger_on(event.key.upper_ascii()) else finger_on(event.code.replace("Key", "")) else return
+      if not event.repeat { performance.tap(finger) }
+    }
+  }
+
+  event.prevent_default()
+}
