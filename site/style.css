@@ -35,6 +35,7 @@ main > header b { color: var(--cream); white-space: nowrap }
 h1 { font-size: 1.9rem; letter-spacing: 0 }
 
 .instrument { display: grid; gap: 10px; align-content: start; grid-template-columns: minmax(0, 1fr) }
+.controls { display: flex; flex-wrap: wrap; gap: 14px 20px }
 .proscenium { position: relative; overflow: hidden; border-radius: 12px; box-shadow: 0 0 0 1px var(--edge); container-type: inline-size }
 #stage { display: block; width: 100%; cursor: move; touch-action: none; user-select: none; -webkit-user-select: none }
 #stance { position: absolute; right: 2cqw; bottom: 0.7cqw; font-size: max(0.7rem, 1.7cqw); line-height: 1.5; pointer-events: none }

@@ -1,10 +1,16 @@
 import ./controls
 import ./keys
 import ./performance
+import ./speaker { Speaker }
 import ./stage { Stage }
+import ./web_audio { WebAudio }
+
+with Speaker = WebAudio {}
+
+claim never uses Speaker.knock except [speaker.sound]
 
 view Page() {
-  <main class="dark" on.keydown={keys.press(event)}>
+  <main class="dark" on.keydown={keys.press(event)} on.click={Speaker.wake()}>
     <header>
       <h1>"The Dancing Plank Doll"</h1>
       <p class="for-mouse">
@@ -21,7 +27,10 @@ view Page() {
         <Stage/>
         <p id="stance">{performance.hold.description()}</p>
       </div>
-      <controls.Pads/>
+      <div class="controls">
+        <controls.Pads/>
+        <controls.Options/>
+      </div>
     </div>
   </main>
 }

@@ -18,6 +18,9 @@
 .pad b { font-size: 1.3rem }
 .pad.lit { translate: 0 3px; background: #ffe3ac; box-shadow: 0 1px 0 #7b4a25 }
 
+.options { display: flex; flex-wrap: wrap; align-items: center; gap: 8px 16px }
+.options label { display: flex; align-items: center; gap: 6px; white-space: nowrap }
+
 @media (pointer: coarse) {
   .pad { min-height: 72px; font-weight: 600 }
   .pad b { display: none }

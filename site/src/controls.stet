@@ -28,3 +28,15 @@ fn is_lit(finger: Tap) -> Bool {
   since = performance.show.dance.time - lit_milliseconds
   performance.recent.knocks.any(knock => knock.source == :hand(finger) and knock.time > since)
 }
+
+pub view Options() {
+  <div class="options">
+    <Switch label="Sound" is_on={performance.has_sound} on.flip={performance.set_sound(value)}/>
+  </div>
+}
+
+view Switch(label: Str, is_on: Bool, on.flip: Bool) {
+  <label>
+    <input type="checkbox" role="switch" checked={is_on} on.change={on.flip(checked)}/>{label}
+  </label>
+}

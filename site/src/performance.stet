@@ -2,6 +2,7 @@
 import ./rules/contact { Tap }
 import ./rules/hold { Hold }
 import ./rules/show { Events, Show }
+import ./speaker { Speaker }
 
 // A hidden tab gets no frames, so a long gap between two counts as only this many milliseconds.
 const longest_frame = 50
@@ -12,8 +13,14 @@ pub const memory = 3000
 pub var show = Show()
 pub var hold = Hold {}
 pub var recent = Events {}
+pub var has_sound = true
 
-pub fn tap(finger: Tap) { take_in(@show.tap(finger)) }
+pub fn tap(finger: Tap) {
+  Speaker.wake()
+  take_in(@show.tap(finger), @show.dance.time)
+}
+
+pub fn set_sound(is_on: Bool) { @has_sound = is_on }
 
 pub fn set_hold(wanted: Hold) { @hold = wanted }
 
@@ -21,12 +28,18 @@ task animate {
   var last_frame = (await Window.next_frame()).floor()
   loop {
     now = (await Window.next_frame()).floor()
-    take_in(@show.advance(@hold, (now - last_frame).to_int_clamped(0, longest_frame)))
+    start = @show.dance.time
+    take_in(@show.advance(@hold, (now - last_frame).to_int_clamped(0, longest_frame)), start)
     last_frame = now
   }
 }
 
-fn take_in(events: Events) {
+// A frame's knocks are each delayed by how long after its `start` they fell, to keep their rhythm.
+fn take_in(events: Events, start: Int) {
+  if @has_sound {
+    for knock in events.knocks { speaker.sound(knock, knock.time - start) }
+  }
+
   @recent.add(events)
   @recent.forget_before(@show.dance.time - memory)
 }

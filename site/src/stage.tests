@@ -1,7 +1,9 @@
 import test_tabs { BrowserTab, css, open_tab, wait }
 import ./reading { drawn_at, expect_whole, numbers, plank_tip_y }
+import ./listening { FakeSpeaker }
+import ./speaker { Speaker }
 
-with test_tabs
+with test_tabs, Speaker = FakeSpeaker {}
 
 test "left alone, he's drawn whole, standing on a level plank" {
   tab = open_tab("/")

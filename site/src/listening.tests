@@ -1,0 +1,19 @@
+// Helpers that listen to the page.
+import ./rules/contact { Tap }
+import ./rules/timbre { Blow }
+import ./speaker { Speaker }
+
+pub data FakeSpeaker {}
+
+pub FakeSpeaker is Speaker {
+  fn wake(self) {}
+  fn knock(self, _blow: Blow, _delay: Int) {}
+}
+
+pub fn knocks_heard() -> List<Blow> { Speaker.knock.calls.map(call => call.args.blow) }
+
+pub fn taps_heard() -> List<Tap> {
+  knocks_heard().filter_map(knock => if knock.source is :hand(tap) { some(tap) } else { none })
+}
+
+pub fn footfalls_heard() -> List<Blow> { knocks_heard().filter(knock => knock.source is :foot(_)) }

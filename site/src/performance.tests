@@ -1,0 +1,71 @@
+import test_tabs { css, open_tab, wait }
+import ./listening { FakeSpeaker, footfalls_heard, knocks_heard, taps_heard }
+
+with test_tabs, Speaker = FakeSpeaker {}
+
+test "each key of either hand sounds its own finger, once however long it's held" {
+  tab = open_tab("/")
+  for key in ["a", "s", "d", "shift+f", "j", "k", "l", ";", "g", "ctrl+a"] { tab.press(key) }
+  tab.key_down("s")
+  tab.key_repeat("s")
+  tab.key_up("s")
+  expect taps_heard() == [:tick, :pat, :rap, :thump, :thump, :rap, :pat, :tick, :pat]
+}
+
+test "a pad sounds once whether it's clicked, touched or pressed by Enter, as does the stage" {
+  tab = open_tab("/")
+  tab.click("Pat")
+  tab.tap("Thump")
+  tab.press_in("Tick", "enter")
+  tab.click(css("#stage"))
+
+  // A finger on the stage is only there to move him.
+  tab.tap(css("#stage"))
+  expect taps_heard() == [:pat, :thump, :tick, :rap]
+}
+
+test "one tap sets his feet clattering, and then all goes quiet" {
+  tab = open_tab("/")
+  wait(5s)
+  before = footfalls_heard().size
+  tab.press("d")
+  wait(5s)
+  after = knocks_heard().size
+  expect footfalls_heard().size >= before + 4
+  wait(5s)
+  expect knocks_heard().size == after
+}
+
+test "while he's lifted high, only the taps are heard" {
+  tab = open_tab("/")
+  for _ in 0..10 { tab.press("up") }
+  wait(1s)
+  before = knocks_heard().size
+  for _ in 0..5 {
+    tab.press("f")
+    wait(300ms)
+  }
+
+  expect knocks_heard().size == before + 5
+}
+
+test "knocks that fall in one frame keep their spacing" {
+  tab = open_tab("/")
+  tab.set_frame_rate(20)
+  tab.press("f")
+  wait(2s)
+  delays = Speaker.knock.calls.map(call => call.args.delay)
+  expect delays.all(delay => 0 <= delay < 50) and Set.of(delays).size > 4
+}
+
+test "with the sound off, nothing is heard until it's on again" {
+  tab = open_tab("/")
+  tab.click("Sound")
+  before = knocks_heard().size
+  tab.press("f")
+  wait(1s)
+  expect knocks_heard().size == before
+  tab.click("Sound")
+  tab.press("a")
+  expect taps_heard() == [:tick]
+}

@@ -1,0 +1,15 @@
+// The way out for sound. Tests put a fake in its place, and listen to that.
+import ./rules/plank { Knock }
+import ./rules/timbre { Blow }
+
+// Each `delay` is in milliseconds from now.
+pub port Speaker {
+  // A browser allows sound only once someone has pressed something, so each press calls this.
+  wake()
+  knock(blow: Blow, delay: Int)
+}
+
+// Only the plank can make a Knock, and app.stet claims that this is the only way to sound one.
+pub fn sound(knock: Knock, delay: Int) {
+  Speaker.knock(Blow { source: knock.source, x: knock.x, force: knock.force }, delay)
+}

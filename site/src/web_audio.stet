@@ -1,0 +1,82 @@
+// Plays the page's sounds through Web Audio.
+import browser
+import random
+import ./rules/plank { along }
+import ./rules/timbre { Blow }
+import ./speaker { Speaker }
+
+const echo_seconds = 0.7
+const waking_time = 300ms
+
+// Everything that sounds is connected to `input`.
+data Room { context: AudioContext, input: AudioNode }
+
+var room: Room? = none
+var woken_at: Moment? = none
+
+pub data WebAudio {}
+
+pub WebAudio is Speaker {
+  fn wake(self) { wake_room() }
+  fn knock(self, blow: Blow, delay: Int) { play_knock(blow, delay) }
+}
+
+fn wake_room() {
+  if @room is none and window.supports("AudioContext") { @room = open_room() }
+  Room { context, .. } = @room else return
+  if context.state == :running { return }
+  @woken_at = Clock.now()
+  resume(context)
+}
+
+fn play_knock(blow: Blow, delay: Int) {
+  Room { context, input } = audible_room() else return
+  samples = timbre.samples(blow)
+  buffer = AudioBuffer(length: samples.size, sample_rate: timbre.sample_rate)
+  buffer.copy_to_channel(samples, 0)
+  source = AudioBufferSourceNode(context, buffer: buffer)
+  panner = StereoPannerNode(context, pan: along(blow.x) - 0.5)
+  source.connect(panner)
+  panner.connect(input)
+  source.start(context.current_time + F64(delay) / 1000.0)
+}
+
+action resume(context: AudioContext) {
+  overlap if running
+
+  await context.resume()
+}
+
+// Sounds that are sent to a sleeping context would pile up, and all play at once when it woke.
+fn audible_room() -> Room? {
+  Room { context, .. } = try @room
+  is_waking = @woken_at is some(moment) and Clock.now() - moment < waking_time
+  if context.state == :running or is_waking { @room } else { none }
+}
+
+// A small room's echo, and a limiter to keep a flurry of knocks from clipping.
+fn open_room() -> Room {
+  context = AudioContext(latency_hint: :interactive)
+  input = GainNode(context)
+  echo = ConvolverNode(context, buffer: echo_of_room(context.sample_rate))
+  echo_level = GainNode(context, gain: 0.3)
+  limiter = DynamicsCompressorNode(context, threshold: -9, knee: 6, attack: 0.001, release: 0.1)
+  input.connect(limiter)
+  input.connect(echo)
+  echo.connect(echo_level)
+  echo_level.connect(limiter)
+  limiter.connect(context.destination)
+  Room { context, input }
+}
+
+fn echo_of_room(sample_rate: F64) -> AudioBuffer {
+  length = (echo_seconds * sample_rate).to_int_clamped(1)
+  buffer = AudioBuffer(length: length, number_of_channels: 2, sample_rate: sample_rate)
+  var noise = random.new(1)
+  for channel in 0..2 {
+    tail = List.filled_by(length, i => F32(noise.normal() * (-8.0 * F64(i) / F64(length)).exp()))
+    buffer.copy_to_channel(tail, channel)
+  }
+
+  buffer
+}
