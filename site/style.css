@@ -30,7 +30,7 @@ main {
 }
 
 main > header { grid-column: 1 / -1; display: flex; flex-wrap: wrap; align-items: baseline; gap: 0 20px }
-main > header p { color: var(--faint) }
+main > header p { margin: 0; color: var(--faint) }
 main > header b { color: var(--cream); white-space: nowrap }
 h1 { font-size: 1.9rem; letter-spacing: 0 }
 
@@ -38,8 +38,10 @@ h1 { font-size: 1.9rem; letter-spacing: 0 }
 .controls { display: flex; flex-wrap: wrap; gap: 14px 20px }
 .proscenium { position: relative; overflow: hidden; border-radius: 12px; box-shadow: 0 0 0 1px var(--edge); container-type: inline-size }
 #stage { display: block; width: 100%; cursor: move; touch-action: none; user-select: none; -webkit-user-select: none }
-#stance { position: absolute; right: 2cqw; bottom: 0.7cqw; font-size: max(0.7rem, 1.7cqw); line-height: 1.5; pointer-events: none }
+.spark { stroke: var(--foot); stroke-width: 2.5; stroke-linecap: round }
+#stance { margin: 0; position: absolute; right: 2cqw; bottom: 0.7cqw; font-size: max(0.7rem, 1.7cqw); line-height: 1.5; pointer-events: none }
 
+.marks { display: inline-flex; gap: 3px }
 .for-touch { display: none }
 
 @media (pointer: coarse) {

@@ -1,5 +1,6 @@
 import ./controls
 import ./keys
+import ./notation
 import ./performance
 import ./speaker { Speaker }
 import ./stage { Stage }
@@ -10,7 +11,7 @@ with Speaker = WebAudio {}
 claim never uses Speaker.knock except [speaker.sound]
 
 view Page() {
-  <main class="dark" on.keydown={keys.press(event)} on.click={Speaker.wake()}>
+  <main class="dark" on.keydown={keys.press(event)} on.pointerup={Speaker.wake()}>
     <header>
       <h1>"The Dancing Plank Doll"</h1>
       <p class="for-mouse">
@@ -25,8 +26,13 @@ view Page() {
     <div class="instrument">
       <div class="proscenium">
         <Stage/>
+        <notation.Caption
+          latest={performance.recent.calls.last()}
+          now={performance.show.dance.time}
+        />
         <p id="stance">{performance.hold.description()}</p>
       </div>
+      <notation.Tape transcript={performance.transcript}/>
       <div class="controls">
         <controls.Pads/>
         <controls.Options/>

@@ -2,17 +2,19 @@
 import ./rules/contact { Tap }
 import ./rules/hold { Hold }
 import ./rules/show { Events, Show }
+import ./rules/transcript { Transcript }
 import ./speaker { Speaker }
 
 // A hidden tab gets no frames, so a long gap between two counts as only this many milliseconds.
 const longest_frame = 50
 
-// How many milliseconds of the past the page can still draw.
-pub const memory = 3000
+// How many milliseconds an event stays recent, which is how long a caption shows.
+pub const memory = 2000
 
 pub var show = Show()
 pub var hold = Hold {}
 pub var recent = Events {}
+pub var transcript = Transcript()
 pub var has_sound = true
 
 pub fn tap(finger: Tap) {
@@ -40,6 +42,7 @@ fn take_in(events: Events, start: Int) {
     for knock in events.knocks { speaker.sound(knock, knock.time - start) }
   }
 
+  @transcript.record(events)
   @recent.add(events)
   @recent.forget_before(@show.dance.time - memory)
 }

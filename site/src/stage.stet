@@ -4,11 +4,12 @@ import ./hands
 import ./performance
 import ./rules/geometry { point }
 import ./rules/hold { Hold }
-import ./rules/plank { Plank, tip_x }
+import ./rules/plank { Knock, Plank, tip_x }
 import ./scenery
 
 const width = 1000.0
 const height = 640.0
+const spark_milliseconds = 260.0
 
 pub view Stage() {
   dance = performance.show.dance
@@ -33,6 +34,10 @@ pub view Stage() {
     <hands.Drumming plank={dance.plank} knocks={performance.recent.knocks} now={dance.time}/>
     <hands.Holding doll={dance.doll}/>
     <Figure doll={dance.doll}/>
+    for knock in performance.recent.knocks.filter(knock => knock.source is :foot(_))
+        key (knock.time, knock.source) {
+      <Spark knock={knock} plank={dance.plank} now={dance.time}/>
+    }
   </svg>
 }
 
@@ -74,4 +79,21 @@ fn surface_points(plank: Plank) -> Text {
     .filled_by(24, i => tip_x - 38.0 * F64(i))
     .map(x => "{x},{plank.surface(x).to_fixed(1)}")
     .join(" ")
+}
+
+// A burst where a foot has just landed, which is wider for a harder knock.
+view Spark(knock: Knock, plank: Plank, now: Int) {
+  :foot(sole) = knock.source else return
+  age = F64(now - knock.time) / spark_milliseconds
+
+  if age >= 1.0 { return }
+
+  size = (0.7 + 1.6 * knock.force) * (0.6 + age)
+
+  <path
+    class="spark {sole.side.name}"
+    d="M-15-3L-26-5M-12-10L-20-17M12-10L20-17M15-3L26-5M-9 15L-13 22M0 17V25M9 15L13 22"
+    transform="translate({knock.x.to_fixed(1)} {plank.surface(knock.x).to_fixed(1)}) scale({size.to_fixed(2)})"
+    opacity={1.0 - age}
+  />
 }

@@ -1,6 +1,6 @@
 import test_tabs { BrowserTab, css, open_tab, wait }
 import ./reading { drawn_at, expect_whole, numbers, plank_tip_y }
-import ./listening { FakeSpeaker }
+import ./listening { FakeSpeaker, footfalls_heard }
 import ./speaker { Speaker }
 
 with test_tabs, Speaker = FakeSpeaker {}
@@ -80,5 +80,27 @@ test "every limb is drawn on its pin all through a wild dance" {
     tab.press("f")
     wait(170ms)
     expect_whole(tab)
+  }
+}
+
+test "when a foot is heard, it's drawn at the plank, with a spark where it landed" {
+  tab = open_tab("/")
+  tab.set_frame_rate(200)
+  wait(3s)
+  tab.press("d")
+  for _ in 0..4 {
+    before = footfalls_heard().size
+    while footfalls_heard().size == before { wait(5ms) }
+    blow = footfalls_heard().last() else panic("nothing was heard")
+    :foot(sole) = blow.source else panic("that wasn't a foot")
+    spot = drawn_at(
+      tab,
+      ".leg.{sole.side.name} .tip",
+      if sole.part == :toe { 40.0 } else { -13.0 },
+      20.0,
+    )
+    spark = numbers(tab, ".spark:last-child", "transform")
+    expect spark[0].is_near(blow.x, 0.1)
+    expect (spot.x - spark[0]).hypot(spot.y - spark[1]) < 10.0
   }
 }

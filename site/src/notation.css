@@ -1,0 +1,56 @@
+.mark {
+  display: inline-grid;
+  place-content: center;
+  width: 20px;
+  height: 20px;
+  border-radius: 50%;
+  background: var(--foot);
+  color: #1d130b;
+  font-size: 12px;
+  font-weight: 700;
+  line-height: 1;
+}
+
+.mark.heel { border-radius: 4px }
+.mark.fly_front, .mark.fly_back { background: none; color: var(--foot); font-size: 20px }
+.mark.fly_front { rotate: -45deg }
+.mark.fly_back { rotate: 45deg }
+
+/* The feet differ in height as well as in color. */
+.mark.left { translate: 0 -2px }
+.mark.right { translate: 0 2px }
+
+#caption { position: absolute; top: 7cqw; left: 4cqw; pointer-events: none; text-shadow: 0 2px 6px #000a }
+#caption > div { transform-origin: left center; animation: announce 0.18s ease-out }
+#caption strong { font: italic 700 6cqw / 1.1 var(--font-heading) }
+#caption p { display: flex; gap: 1.8cqw; font-size: max(0.7rem, 1.9cqw); font-weight: 600 }
+#caption span, .legend span { color: var(--foot, var(--faint)) }
+
+@keyframes announce {
+  from { scale: 0.9 }
+  50% { scale: 1.04 }
+}
+
+#tape { display: flex; align-items: center; gap: 8px; padding: 0 12px; border-radius: 10px; background: var(--panel) }
+.legend { margin: 0; display: grid; grid-template-columns: auto auto; gap: 0 12px; font-size: 0.8rem; white-space: nowrap }
+.legend b { color: var(--cream) }
+
+ol {
+  flex: 1;
+  display: flex;
+  justify-content: flex-end;
+  gap: 3px;
+  height: 60px;
+  margin: 0;
+  padding: 5px 0;
+  overflow: hidden;
+  mask-image: linear-gradient(to right, transparent, black 15%);
+}
+
+li { flex: none; display: grid; align-content: start; justify-items: center; gap: 3px; margin: 0; padding-top: 7px; opacity: 0.6 }
+li.named { padding-inline: 7px; border-radius: 8px; background: var(--edge); opacity: 1 }
+li small { color: var(--cream); font-size: 12px; line-height: 1.3 }
+
+@media (prefers-reduced-motion: reduce) {
+  #caption > div { animation: none }
+}

@@ -1,0 +1,62 @@
+// His steps in writing: the caption on the stage, and the tape of footfalls under it.
+import ./performance { memory }
+import ./rules/caller { Call }
+import ./rules/skeleton { Side }
+import ./rules/steps { Motion }
+import ./rules/transcript { Transcript }
+
+const fading_milliseconds = 400.0
+
+table symbol(motion: Motion) -> Str {
+  :heel      => "H"
+  :toe       => "T"
+  :fly_front => "→"
+  :fly_back  => "←"
+}
+
+fn in_words(side: Side, motion: Motion) -> Text { "{side.name} {motion.label}" }
+
+pub view Mark(side: Side, motion: Motion) {
+  words = in_words(side, motion)
+
+  <span class="mark {side.name} {motion.name}" role="img" aria-label={words} title={words}>
+    {symbol(motion)}
+  </span>
+}
+
+pub view Caption(latest: Call?, now: Int) {
+  <div id="caption" role="status">
+    if latest is some(call) {
+      left = F64(call.end() + memory - now)
+      <div key={call.end()} style.opacity={min(left / fading_milliseconds, 1.0)}>
+        <strong>"{call.step.title}!"</strong>
+        <p aria-hidden="true">
+          for i, move in call.moves key i {
+            <span class={move.side.name}>{in_words(move.side, move.motion)}</span>
+          }
+        </p>
+      </div>
+    }
+  </div>
+}
+
+pub view Tape(transcript: Transcript) {
+  <div id="tape">
+    <p class="legend">
+      <span class="left">"Left foot"</span>
+      <span><b>"H"</b> " heel"</span>
+      <span class="right">"Right foot"</span>
+      <span><b>"T"</b> " toe"</span>
+    </p>
+    <ol aria-label="His latest footfalls">
+      for entry in transcript.entries {
+        <li class.named={entry.step is not none}>
+          <span class="marks">
+            for i, move in entry.moves key i { <Mark side={move.side} motion={move.motion}/> }
+          </span>
+          if entry.step is some(step) { <small>{step.title}</small> }
+        </li>
+      }
+    </ol>
+  </div>
+}
