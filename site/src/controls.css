@@ -20,6 +20,8 @@
 
 .options { display: flex; flex-wrap: wrap; align-items: center; gap: 8px 16px }
 .options label { display: flex; align-items: center; gap: 6px; white-space: nowrap }
+.tempo input { width: 6rem }
+.tempo span { width: 4em; color: var(--faint); font-variant-numeric: tabular-nums }
 
 @media (pointer: coarse) {
   .pad { min-height: 72px; font-weight: 600 }

@@ -2,6 +2,7 @@
 import ./keys
 import ./performance
 import ./rules/contact { Tap }
+import ./rules/show { fastest_tempo, slowest_tempo }
 
 const lit_milliseconds = 120
 
@@ -31,6 +32,24 @@ fn is_lit(finger: Tap) -> Bool {
 
 pub view Options() {
   <div class="options">
+    <Switch
+      label="Keep the beat"
+      is_on={performance.keeps_beat}
+      on.flip={performance.set_keeps_beat(value)}
+    />
+    <label class="tempo">
+      <input
+        type="range"
+        aria-label="Tempo"
+        min={slowest_tempo}
+        max={fastest_tempo}
+        step="5"
+        value={performance.pulse.tempo}
+        on.input={performance.set_tempo(value)}
+        on.keydown={keys.keep_arrows(event)}
+      />
+      <span>"{performance.pulse.tempo} bpm"</span>
+    </label>
     <Switch label="Sound" is_on={performance.has_sound} on.flip={performance.set_sound(value)}/>
   </div>
 }

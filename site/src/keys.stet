@@ -18,6 +18,11 @@ fn finger_on(key: Str) -> Tap? {
   Tap.all.first_where(finger => keys_of(finger).0 == key or keys_of(finger).1 == key)
 }
 
+// A slider needs the arrow keys for itself, but the drumming keys should still work there.
+pub fn keep_arrows(event: KeyEvent) {
+  if event.key.starts_with("Arrow") { event.stop_propagation() }
+}
+
 pub fn press(event: KeyEvent) {
   if event.ctrl or event.meta or event.alt { return }
   match event.key {

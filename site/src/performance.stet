@@ -1,7 +1,7 @@
 // The state of the performance, and the loop that moves it on.
 import ./rules/contact { Tap }
 import ./rules/hold { Hold }
-import ./rules/show { Events, Show }
+import ./rules/show { Events, Pulse, Show, Tempo }
 import ./rules/transcript { Transcript }
 import ./speaker { Speaker }
 
@@ -16,13 +16,23 @@ pub var hold = Hold {}
 pub var recent = Events {}
 pub var transcript = Transcript()
 pub var has_sound = true
+pub var keeps_beat = false
+pub var pulse = Pulse { finger: :rap, tempo: 130 }
 
 pub fn tap(finger: Tap) {
   Speaker.wake()
+  @pulse.finger = finger
   take_in(@show.tap(finger), @show.dance.time)
 }
 
 pub fn set_sound(is_on: Bool) { @has_sound = is_on }
+
+pub fn set_keeps_beat(is_on: Bool) {
+  Speaker.wake()
+  @keeps_beat = is_on
+}
+
+pub fn set_tempo(tempo: Tempo) { @pulse.tempo = tempo }
 
 pub fn set_hold(wanted: Hold) { @hold = wanted }
 
@@ -30,10 +40,14 @@ task animate {
   var last_frame = (await Window.next_frame()).floor()
   loop {
     now = (await Window.next_frame()).floor()
-    start = @show.dance.time
-    take_in(@show.advance(@hold, (now - last_frame).to_int_clamped(0, longest_frame)), start)
+    advance((now - last_frame).to_int_clamped(0, longest_frame))
     last_frame = now
   }
+}
+
+fn advance(milliseconds: Int) {
+  start = @show.dance.time
+  take_in(@show.advance(@hold, milliseconds, pulse: if @keeps_beat { @pulse } else { none }), start)
 }
 
 // A frame's knocks are each delayed by how long after its `start` they fell, to keep their rhythm.

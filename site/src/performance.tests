@@ -69,3 +69,33 @@ test "with the sound off, nothing is heard until it's on again" {
   tab.press("a")
   expect taps_heard() == [:tick]
 }
+
+test "the page keeps the beat at the chosen tempo, with the finger that was used last" {
+  tab = open_tab("/")
+  tab.type("Tempo", "120")
+  tab.click("Keep the beat")
+  wait(1300ms)
+  tab.press("a")
+  wait(1200ms)
+  tab.click("Keep the beat")
+  wait(2s)
+  expect taps_heard() == [:rap, :rap, :rap, :tick, :tick, :tick]
+}
+
+test "a hidden tab doesn't save up beats for when it's shown again" {
+  tab = open_tab("/")
+  tab.click("Keep the beat")
+  wait(100ms)
+  tab.hide()
+  wait(1m)
+  tab.show()
+  wait(100ms)
+  expect taps_heard() == [:rap]
+}
+
+test "on the tempo slider the arrow keys set the tempo, and the letters still drum" {
+  tab = open_tab("/")
+  for key in ["right", "right", "right", "s"] { tab.press_in("Tempo", key) }
+  expect tab.is_visible("145 bpm") and tab.is_visible("Flat-footed, upright")
+  expect taps_heard() == [:pat]
+}

@@ -13,6 +13,15 @@ const flying_drop = 92.0
 const flying_reach = 75.0
 const fallen_drop = 130.0
 
+pub const slowest_tempo = 80
+pub const fastest_tempo = 220
+
+// A steady beat, which the page drums by itself. The tempo is in beats a minute.
+pub type Tempo = Int where slowest_tempo <= it <= fastest_tempo
+pub data Pulse { finger: Tap, tempo: Tempo }
+
+pub fn Pulse.period(self) -> Int { 60000 / @tempo }
+
 // What happened in some stretch of time, oldest first.
 pub data Events { knocks: List<Knock> = [], moves: List<Move> = [], calls: List<Call> = [] }
 
@@ -32,25 +41,41 @@ pub type Show {
   pub readonly dance: Dance = Dance(),
   caller: Caller = Caller(),
   is_flying: [Bool; 2] = [false; 2],
+  last_tap: Int? = none,
 }
 
 pub fn Show.new() -> Show { Show {} }
 
-pub fn Show.tap(edit self, tap: Tap) -> Events { Events { knocks: [@dance.tap(tap)] } }
+pub fn Show.tap(edit self, finger: Tap) -> Events {
+  @last_tap = @dance.time
+  Events { knocks: [@dance.tap(finger)] }
+}
 
-pub fn Show.advance(edit self, hold: Hold, milliseconds: Int) -> Events {
+// A pulse counts from the latest tap, whoever made it, so it falls in behind the player.
+pub fn Show.advance(edit self, hold: Hold, milliseconds: Int, pulse: Pulse? = none) -> Events {
   var events = Events {}
   for _ in 0..milliseconds {
-    knocks = @dance.tick(hold)
-    for move in knocks.filter_map(move_of) + @flights() {
-      events.moves.push(move)
-      if @caller.hear(move) is some(call) { events.calls.push(call) }
-    }
-
-    events.knocks += knocks
+    if pulse is some(steady) and @is_due(steady) { events.add(@tap(steady.finger)) }
+    events.add(@tick(hold))
   }
 
   events
+}
+
+fn Show.is_due(self, pulse: Pulse) -> Bool {
+  latest = @last_tap else return true
+  @dance.time - latest >= pulse.period()
+}
+
+fn Show.tick(edit self, hold: Hold) -> Events {
+  knocks = @dance.tick(hold)
+  moves = knocks.filter_map(move_of) + @flights()
+  var calls = List<Call>()
+  for move in moves {
+    if @caller.hear(move) is some(call) { calls.push(call) }
+  }
+
+  Events { knocks, moves, calls }
 }
 
 fn move_of(knock: Knock) -> Move? {

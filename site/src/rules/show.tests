@@ -45,3 +45,16 @@ test "a plain, hard beat brings out shuffles, rolls and kicks, each an unbroken 
     expect events.moves[start..start + call.moves.size] == call.moves
   }
 }
+
+fn tap_times(events: Events) -> List<Int> {
+  events.knocks.filter(knock => knock.source is :hand(_)).map(knock => knock.time)
+}
+
+test "a pulse keeps exact time, and falls in behind the player's own tap" {
+  pulse = Pulse { finger: :pat, tempo: 150 }
+  var show = Show()
+  expect tap_times(show.advance(Hold {}, 1000, pulse: pulse)) == [0, 400, 800]
+  _ = show.tap(:thump)
+  expect tap_times(show.advance(Hold {}, 1000, pulse: pulse)) == [1400, 1800]
+  expect tap_times(show.advance(Hold {}, 1000)).is_empty()
+}
