@@ -21,7 +21,7 @@ html, body { background: #17100b; color: var(--cream) }
 /* The stage is as wide as it can be while everything under it still fits in the window. */
 main {
   display: grid;
-  grid-template-columns: minmax(0, max(40rem, (100dvh - 16.5rem) * 1000 / 640));
+  grid-template-columns: minmax(0, max(40rem, (100dvh - 16.5rem) * 1000 / 640)) 22.5rem;
   justify-content: center;
   gap: 12px 20px;
   padding: 16px 20px;
@@ -41,8 +41,11 @@ h1 { font-size: 1.9rem; letter-spacing: 0 }
 .spark { stroke: var(--foot); stroke-width: 2.5; stroke-linecap: round }
 #stance { margin: 0; position: absolute; right: 2cqw; bottom: 0.7cqw; font-size: max(0.7rem, 1.7cqw); line-height: 1.5; pointer-events: none }
 
-.marks { display: inline-flex; gap: 3px }
 .for-touch { display: none }
+
+@media (max-width: 60rem) {
+  main { grid-template-columns: minmax(0, 1fr); padding: 12px }
+}
 
 @media (pointer: coarse) {
   .for-mouse { display: none }

@@ -1,3 +1,4 @@
+import ./book { Book }
 import ./controls
 import ./keys
 import ./notation
@@ -38,5 +39,6 @@ view Page() {
         <controls.Options/>
       </div>
     </div>
+    <Book/>
   </main>
 }

@@ -1,3 +1,5 @@
+.marks { display: inline-flex; gap: 3px }
+
 .mark {
   display: inline-grid;
   place-content: center;
@@ -23,7 +25,8 @@
 #caption { position: absolute; top: 7cqw; left: 4cqw; pointer-events: none; text-shadow: 0 2px 6px #000a }
 #caption > div { transform-origin: left center; animation: announce 0.18s ease-out }
 #caption strong { font: italic 700 6cqw / 1.1 var(--font-heading) }
-#caption p { display: flex; gap: 1.8cqw; font-size: max(0.7rem, 1.9cqw); font-weight: 600 }
+#caption em { position: absolute; bottom: 100%; left: 0; padding: 0 1cqw; border-radius: 4px; background: #c2362b; font: 700 max(0.65rem, 1.6cqw) / 1.6 var(--font-sans); text-shadow: none; rotate: -3deg }
+#caption p { margin: 0; display: flex; gap: 1.8cqw; font-size: max(0.7rem, 1.9cqw); font-weight: 600 }
 #caption span, .legend span { color: var(--foot, var(--faint)) }
 
 @keyframes announce {

@@ -1,8 +1,9 @@
 // His steps in writing: the caption on the stage, and the tape of footfalls under it.
 import ./performance { memory }
+import ./progress
 import ./rules/caller { Call }
 import ./rules/skeleton { Side }
-import ./rules/steps { Motion }
+import ./rules/steps { Motion, Step, pattern }
 import ./rules/transcript { Transcript }
 
 const fading_milliseconds = 400.0
@@ -16,11 +17,23 @@ table symbol(motion: Motion) -> Str {
 
 fn in_words(side: Side, motion: Motion) -> Text { "{side.name} {motion.label}" }
 
-pub view Mark(side: Side, motion: Motion) {
+view Mark(side: Side, motion: Motion) {
   words = in_words(side, motion)
 
   <span class="mark {side.name} {motion.name}" role="img" aria-label={words} title={words}>
     {symbol(motion)}
+  </span>
+}
+
+// Either foot may lead a step. This shows the left one leading.
+pub view Pattern(step: Step) {
+  <span class="marks">
+    for i, beat in pattern(step) key i {
+      match beat {
+        :lead(motion) => <Mark side={:left} motion={motion}/>
+        :other(motion) => <Mark side={:right} motion={motion}/>
+      }
+    }
   </span>
 }
 
@@ -30,6 +43,7 @@ pub view Caption(latest: Call?, now: Int) {
       left = F64(call.end() + memory - now)
       <div key={call.end()} style.opacity={min(left / fading_milliseconds, 1.0)}>
         <strong>"{call.step.title}!"</strong>
+        if progress.discovery == call { <em>"New step"</em> }
         <p aria-hidden="true">
           for i, move in call.moves key i {
             <span class={move.side.name}>{in_words(move.side, move.motion)}</span>

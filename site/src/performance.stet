@@ -1,4 +1,5 @@
 // The state of the performance, and the loop that moves it on.
+import ./progress
 import ./rules/contact { Tap }
 import ./rules/hold { Hold }
 import ./rules/show { Events, Pulse, Show, Tempo }
@@ -56,6 +57,7 @@ fn take_in(events: Events, start: Int) {
     for knock in events.knocks { speaker.sound(knock, knock.time - start) }
   }
 
+  for call in events.calls { progress.credit(call) }
   @transcript.record(events)
   @recent.add(events)
   @recent.forget_before(@show.dance.time - memory)

@@ -1,0 +1,96 @@
+import test_tabs { BrowserTab, css, open_blank_tab, open_tab, wait }
+import ./listening { FakeSpeaker }
+import ./speaker { Speaker }
+
+with test_tabs, Speaker = FakeSpeaker {}
+
+fn open_with(saved: Str) -> BrowserTab {
+  tab = open_blank_tab()
+  tab.store(:local, "plank-doll.tally", saved)
+  tab.visit("/")
+  tab
+}
+
+fn dance_a_little(tab: BrowserTab) {
+  for _ in 0..7 {
+    tab.press("d")
+    wait(330ms)
+  }
+
+  wait(3s)
+}
+
+fn expect_counts(tab: BrowserTab, danced: [Text]) {
+  expect not danced.is_empty()
+  expect tab.texts(css("#found")) == ["{Set.of(danced).size} of 9 danced"]
+  for step in Step.all {
+    times = danced.count(title => title == step.title)
+    expect tab.texts(css(".step-{step.name} small")).join("")
+      == if times > 0 { "×{times}" } else { "" }
+  }
+}
+
+test "the book starts empty, and shows each step's pattern" {
+  tab = open_tab("/")
+  wait(5s)
+  expect tab.texts(css("#found")) == ["0 of 9 danced"] and tab.is_disabled("Clear")
+  expect tab.texts(css(".step-cramp_roll .mark")) == ["T", "T", "H", "H"]
+  expect tab.texts(css(".step-cramp_roll .mark.left")) == ["T", "H"]
+  expect tab.texts(css(".step-slap_kick .mark.left")) == ["H", "T", "→"]
+}
+
+test "the book counts the steps on the tape, and keeps them after a reload" {
+  tab = open_tab("/")
+  dance_a_little(tab)
+  danced = tab.texts(css("#tape small"))
+  expect_counts(tab, danced)
+  tab.reload()
+  expect_counts(tab, danced)
+}
+
+test "two tabs that dance at once add to one book" {
+  (first, second) = (open_tab("/"), open_tab("/"))
+  for _ in 0..7 {
+    first.press("d")
+    second.press("s")
+    wait(330ms)
+  }
+
+  wait(3s)
+  danced = first.texts(css("#tape small")) + second.texts(css("#tape small"))
+  expect_counts(first, danced)
+  expect_counts(second, danced)
+}
+
+test "a step is called new only the first time" {
+  tab = open_tab("/")
+  tab.click("Keep the beat")
+  var answers = Set<Bool>()
+  for _ in 0..40 {
+    wait(300ms)
+    [caption] = tab.texts(css("#caption strong")) else continue
+    is_first = tab.texts(css("h4")).has(caption.replace("!", "×1"))
+    expect tab.is_visible("New step") == is_first
+    answers.add(is_first)
+  }
+
+  expect answers.size == 2
+}
+
+test "a full book says so, and is cleared only once that's confirmed" {
+  tab = open_with(`{"counts":{` + Step.all.map(step => "\"{step.name}\":1200").join(",") + "}}")
+  expect tab.texts(css(".step-mule_kick small")) == ["×1,200"]
+  tab.click("Clear")
+  tab.click("Keep it")
+  expect tab.texts(css("#found")) == ["All 9 danced!"]
+  tab.click("Clear")
+  tab.click("Clear it")
+  tab.reload()
+  expect tab.texts(css("#found")) == ["0 of 9 danced"]
+}
+
+test "a saved book that makes no sense is treated as empty" {
+  tab = open_with(each("nonsense", `{"counts":{"moonwalk":3}}`, `{"counts":{"heel_kick":-1}}`))
+  dance_a_little(tab)
+  expect_counts(tab, tab.texts(css("#tape small")))
+}
