@@ -36,7 +36,7 @@ h1 { font-size: 1.9rem; letter-spacing: 0 }
 
 .instrument { display: grid; gap: 10px; align-content: start; grid-template-columns: minmax(0, 1fr) }
 .controls { display: flex; flex-wrap: wrap; gap: 14px 20px }
-.proscenium { position: relative; overflow: hidden; border-radius: 12px; box-shadow: 0 0 0 1px var(--edge); container-type: inline-size }
+#proscenium { position: relative; overflow: hidden; border-radius: 12px; box-shadow: 0 0 0 1px var(--edge); container-type: inline-size }
 #stage { display: block; width: 100%; cursor: move; touch-action: none; user-select: none; -webkit-user-select: none }
 .spark { stroke: var(--foot); stroke-width: 2.5; stroke-linecap: round }
 #stance { margin: 0; position: absolute; right: 2cqw; bottom: 0.7cqw; font-size: max(0.7rem, 1.7cqw); line-height: 1.5; pointer-events: none }

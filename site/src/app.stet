@@ -3,6 +3,7 @@ import ./controls
 import ./keys
 import ./notation
 import ./performance
+import ./prompt { Prompt }
 import ./speaker { Speaker }
 import ./stage { Stage }
 import ./web_audio { WebAudio }
@@ -25,12 +26,13 @@ view Page() {
       </p>
     </header>
     <div class="instrument">
-      <div class="proscenium">
+      <div id="proscenium">
         <Stage/>
         <notation.Caption
           latest={performance.recent.calls.last()}
           now={performance.show.dance.time}
         />
+        <Prompt/>
         <p id="stance">{performance.hold.description()}</p>
       </div>
       <notation.Tape transcript={performance.transcript}/>

@@ -1,7 +1,10 @@
 // The step book, which lists every step and how often the player has danced it.
+import icons { Icon }
 import widgets/dialog
 import ./notation
+import ./performance
 import ./progress
+import ./rules/lessons { Lesson, lesson_for }
 import ./rules/steps { Family, Step }
 
 pub view Book() {
@@ -32,13 +35,33 @@ pub view Book() {
 view Row(step: Step) {
   count = Int(progress.tally.count(step))
 
-  <li class="step-{step.name}" class.found={count > 0}>
+  Lesson { hold, pulse } = lesson_for(step)
+  is_showing = performance.showing == :one_step(step)
+
+  <li class.showing={is_showing} class="step-{step.name}" class.found={count > 0}>
     <h4>
       {step.title}
       if count > 0 { <small>"×{count.with_commas()}"</small> }
     </h4>
     <notation.Pattern step={step}/>
+    <button
+      class="icon"
+      aria-label="Show me the {step.title.lower_ascii()}"
+      title="Show me"
+      aria-pressed={is_showing}
+      on.click={if is_showing { performance.stop_showing() } else { show_me(step) }}
+    >
+      <Icon name={if is_showing { icons.square } else { icons.play }}/>
+    </button>
+    <p>"{hold.description()} · {pulse.finger.label} at {pulse.tempo} bpm"</p>
   </li>
+}
+
+fn show_me(step: Step) {
+  performance.demonstrate(:one_step(step))
+
+  // On a phone, the book is a long way below the stage.
+  Window.scroll_into_view("proscenium")
 }
 
 action ask_to_clear() {

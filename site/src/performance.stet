@@ -2,7 +2,9 @@
 import ./progress
 import ./rules/contact { Tap }
 import ./rules/hold { Hold }
+import ./rules/lessons { Demonstration, Number }
 import ./rules/show { Events, Pulse, Show, Tempo }
+import ./rules/steps { Step }
 import ./rules/transcript { Transcript }
 import ./speaker { Speaker }
 
@@ -20,8 +22,19 @@ pub var has_sound = true
 pub var keeps_beat = false
 pub var pulse = Pulse { finger: :rap, tempo: 130 }
 
+var demonstration: Demonstration? = none
+pub live showing = @demonstration?.number
+
+pub live has_begun = @show.last_tap is not none
+
+// The step that was last demonstrated, until the player has danced it too.
+pub var practicing: Step? = none
+
+// A demonstration's steps don't go in the book, and nor do any that he finishes after it.
+var is_players_turn = true
+
 pub fn tap(finger: Tap) {
-  Speaker.wake()
+  take_over()
   @pulse.finger = finger
   take_in(@show.tap(finger), @show.dance.time)
 }
@@ -29,13 +42,35 @@ pub fn tap(finger: Tap) {
 pub fn set_sound(is_on: Bool) { @has_sound = is_on }
 
 pub fn set_keeps_beat(is_on: Bool) {
-  Speaker.wake()
+  take_over()
   @keeps_beat = is_on
 }
 
-pub fn set_tempo(tempo: Tempo) { @pulse.tempo = tempo }
+pub fn set_tempo(tempo: Tempo) {
+  stop_showing()
+  @pulse.tempo = tempo
+}
 
-pub fn set_hold(wanted: Hold) { @hold = wanted }
+pub fn set_hold(wanted: Hold) {
+  stop_showing()
+  @hold = wanted
+}
+
+pub fn demonstrate(number: Number) {
+  Speaker.wake()
+  @demonstration = Demonstration { number, start: @show.dance.time }
+  @practicing = if number is :one_step(step) { step } else { none }
+  @keeps_beat = false
+  @is_players_turn = false
+}
+
+pub fn stop_showing() { @demonstration = none }
+
+fn take_over() {
+  Speaker.wake()
+  stop_showing()
+  @is_players_turn = true
+}
 
 task animate {
   var last_frame = (await Window.next_frame()).floor()
@@ -48,7 +83,18 @@ task animate {
 
 fn advance(milliseconds: Int) {
   start = @show.dance.time
-  take_in(@show.advance(@hold, milliseconds, pulse: if @keeps_beat { @pulse } else { none }), start)
+  follow_demonstration()
+  steady = if @keeps_beat or @demonstration is not none { some(@pulse) } else { none }
+  take_in(@show.advance(@hold, milliseconds, pulse: steady), start)
+}
+
+fn follow_demonstration() {
+  if @demonstration?.lesson_at(@show.dance.time) is some(lesson) {
+    @hold = lesson.hold
+    @pulse = lesson.pulse
+  } else {
+    stop_showing()
+  }
 }
 
 // A frame's knocks are each delayed by how long after its `start` they fell, to keep their rhythm.
@@ -57,7 +103,13 @@ fn take_in(events: Events, start: Int) {
     for knock in events.knocks { speaker.sound(knock, knock.time - start) }
   }
 
-  for call in events.calls { progress.credit(call) }
+  if @is_players_turn {
+    for call in events.calls {
+      progress.credit(call)
+      if @practicing == call.step { @practicing = none }
+    }
+  }
+
   @transcript.record(events)
   @recent.add(events)
   @recent.forget_before(@show.dance.time - memory)

@@ -2,8 +2,9 @@
 import ./figure { Figure }
 import ./hands
 import ./performance
-import ./rules/geometry { point }
+import ./rules/geometry { Point, point }
 import ./rules/hold { Hold }
+import ./rules/lessons { lesson_for }
 import ./rules/plank { Knock, Plank, tip_x }
 import ./scenery
 
@@ -19,13 +20,16 @@ pub view Stage() {
     viewBox="0 0 {width} {height}"
     role="img"
     aria-label="A wooden doll on a plank"
-    on.pointermove={follow(event)}
+    // A mouse that only passes over the stage doesn't interrupt a demonstration.
+    on.pointermove={if performance.showing is none { follow(event) }}
     on.pointerdown={
       follow(event)
       if not event.touch and event.button == 0 { performance.tap(:rap) }
     }
     // A mouse that wanders off mustn't leave him out of the plank's reach.
-    on.pointerleave={if not event.touch { performance.set_hold(Hold {}) }}
+    on.pointerleave={
+      if not event.touch and performance.showing is none { performance.set_hold(Hold {}) }
+    }
   >
     <scenery.Room/>
     <scenery.Stool/>
@@ -34,6 +38,9 @@ pub view Stage() {
     <hands.Drumming plank={dance.plank} knocks={performance.recent.knocks} now={dance.time}/>
     <hands.Holding doll={dance.doll}/>
     <Figure doll={dance.doll}/>
+    if performance.showing is none and performance.practicing is some(step) {
+      <Target spot={lesson_for(step).hold.pointer()}/>
+    }
     for knock in performance.recent.knocks.filter(knock => knock.source is :foot(_))
         key (knock.time, knock.source) {
       <Spark knock={knock} plank={dance.plank} now={dance.time}/>
@@ -96,4 +103,12 @@ view Spark(knock: Knock, plank: Plank, now: Int) {
     transform="translate({knock.x.to_fixed(1)} {plank.surface(knock.x).to_fixed(1)}) scale({size.to_fixed(2)})"
     opacity={1.0 - age}
   />
+}
+
+// Where to put the pointer for the step that's being practiced.
+view Target(spot: Point) {
+  <g id="target" transform="translate({spot.x} {spot.y})" fill="none">
+    <circle r="22" stroke="#17100b" stroke-width="8" opacity="0.6"/>
+    <circle r="22" stroke="#fff" stroke-width="3.5" stroke-dasharray="9 4.8"/>
+  </g>
 }

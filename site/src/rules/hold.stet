@@ -27,6 +27,8 @@ pub fn Hold.from_pointer(pointer: Point) -> Hold {
   }
 }
 
+pub fn Hold.pointer(self) -> Point { middle + point(F64(@lean), F64(-@height)) * per_percent }
+
 pub fn Hold.nudged(self, up: Int, forward: Int) -> Hold {
   Hold { height: (@height + up).clamp(-100, 100), lean: (@lean + forward).clamp(-100, 100) }
 }

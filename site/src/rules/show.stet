@@ -41,7 +41,7 @@ pub type Show {
   pub readonly dance: Dance = Dance(),
   caller: Caller = Caller(),
   is_flying: [Bool; 2] = [false; 2],
-  last_tap: Int? = none,
+  pub readonly last_tap: Int? = none,
 }
 
 pub fn Show.new() -> Show { Show {} }

@@ -1,0 +1,6 @@
+p { margin: 0; text-shadow: 0 2px 6px #000a }
+.welcome { position: absolute; top: 7cqw; left: 4cqw; font: italic 700 5cqw / 1.1 var(--font-heading); pointer-events: none }
+.welcome p { line-height: inherit }
+
+#prompt { position: absolute; left: 16cqw; bottom: 0.5cqw; display: flex; align-items: center; gap: 1.5cqw; font-size: max(0.7rem, 1.7cqw); pointer-events: none }
+button { pointer-events: auto }

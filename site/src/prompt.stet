@@ -1,0 +1,34 @@
+// The words on the stage that say what to do next.
+import icons { Icon }
+import ./keys
+import ./performance
+import ./rules/lessons { lesson_for }
+
+pub view Prompt() {
+  if not performance.has_begun and performance.recent.calls.is_empty() {
+    <div class="welcome">
+      <p>"Tap the plank," <br/> "and he'll dance."</p>
+    </div>
+  }
+  <div id="prompt">
+    is_showing = performance.showing is not none
+    <button
+      class="small"
+      class.primary={not performance.has_begun}
+      on.click={
+        if is_showing { performance.stop_showing() } else { performance.demonstrate(:whole_dance) }
+      }
+    >
+      <Icon name={if is_showing { icons.square } else { icons.play }}/>
+      if is_showing { "Stop" } else { "Watch a dance" }
+    </button>
+    <p role="status">{advice()}</p>
+  </div>
+}
+
+fn advice() -> Text {
+  if performance.showing is not none { return "Tap to take over." }
+  step = performance.practicing else return ""
+  finger = lesson_for(step).pulse.finger
+  "Your turn: point at the ring, and {finger.name} with {keys.letter(finger)}."
+}

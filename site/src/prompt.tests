@@ -1,0 +1,60 @@
+import test_tabs { becomes_true, css, open_tab, wait }
+import ./listening { FakeSpeaker, taps_heard }
+import ./reading { numbers }
+import ./speaker { Speaker }
+
+with test_tabs, Speaker = FakeSpeaker {}
+
+test "the welcome stays until the first tap" {
+  tab = open_tab("/")
+  wait(3s)
+  expect tab.is_visible(css(".welcome"))
+  tab.press("a")
+  expect not tab.is_visible(css(".welcome"))
+}
+
+test "a lesson shows its step, and the book counts it only when the player follows the advice" {
+  tab = open_tab("/")
+  tab.click("Show me the heel kick")
+  expect becomes_true(9s, () => tab.is_visible("Heel kick!"))
+  wait(14s)
+  expect tab.texts(css("#found")) == ["0 of 9 danced"]
+  expect tab.texts(css("#prompt p")) == ["Your turn: point at the ring, and rap with D."]
+  expect tab.texts(css(".step-heel_kick p")) == ["Knees bent, leaning back · Rap at 160 bpm"]
+  expect numbers(tab, "#target", "transform") == [420.0, 437.5]
+
+  tab.point_at(css("#stage"), 420.0, 437.5)
+  for _ in 0..10 {
+    tab.press("d")
+    wait(375ms)
+  }
+
+  expect tab.is_visible(css(".step-heel_kick.found")) and tab.count(css("#target")) == 0
+}
+
+test "the page stops drumming when it's told to, or when the player takes over" {
+  tab = open_tab("/")
+  tab.click("Keep the beat")
+  tab.click("Show me the mule kick")
+  wait(1s)
+  expect tab.is_visible("Tap to take over.") and taps_heard().last() == :thump
+  each(
+    tab.click("Stop"),
+    tab.click("Show me the mule kick"),
+    tab.press("a"),
+    tab.press("up"),
+    tab.type("Tempo", "100"),
+  )
+  before = taps_heard().size
+  wait(2s)
+  expect taps_heard().size == before and not tab.is_visible("Tap to take over.")
+}
+
+test "a dance goes on while the mouse passes over the stage" {
+  tab = open_tab("/")
+  tab.click("Watch a dance")
+  tab.point_at(css("#stage"), 900.0, 50.0)
+  tab.hover(css("h1"))
+  wait(1200ms)
+  expect taps_heard() == [:rap, :rap, :rap] and tab.is_visible("Flat-footed, upright")
+}

@@ -1,0 +1,55 @@
+// How to bring out each step. A lesson only holds the stick and drums, as a player would, so the
+// doll still has to dance the step for himself.
+import ./contact { Tap }
+import ./hold { Hold, Percent }
+import ./show { Pulse, Tempo }
+import ./steps { Step }
+
+pub data Lesson { hold: Hold, pulse: Pulse }
+
+fn lesson(height: Percent, lean: Percent, finger: Tap, tempo: Tempo) -> Lesson {
+  Lesson { hold: Hold { height, lean }, pulse: Pulse { finger, tempo } }
+}
+
+pub table lesson_for(step: Step) -> Lesson {
+  :running_shuffle => lesson(35, 50, :tick, 160)
+  :toe_shuffle     => lesson(35, 0, :pat, 140)
+  :heel_shuffle    => lesson(-30, -50, :tick, 200)
+  :rocking_roll    => lesson(0, 0, :tick, 160)
+  :walking_roll    => lesson(0, -50, :pat, 160)
+  :cramp_roll      => lesson(0, 0, :tick, 120)
+  :heel_kick       => lesson(-55, -90, :rap, 160)
+  :slap_kick       => lesson(-30, -90, :thump, 140)
+  :mule_kick       => lesson(-70, 100, :thump, 200)
+}
+
+const lesson_milliseconds = 9000
+
+// The medley changes every eight beats.
+const medley_tempo = 125
+const passage_milliseconds = 8 * 60000 / medley_tempo
+
+const medley = [
+  lesson(10, 0, :rap, medley_tempo),
+  lesson(-30, -90, :thump, medley_tempo),
+  lesson(35, 50, :pat, medley_tempo),
+  lesson(-55, 90, :thump, medley_tempo),
+  lesson(0, -50, :pat, medley_tempo),
+  lesson(-85, -50, :rap, medley_tempo),
+  lesson(35, 0, :pat, medley_tempo),
+  lesson(0, 0, :thump, medley_tempo),
+]
+
+pub type Number = whole_dance | one_step(Step)
+
+// The page is playing this number by itself, and began at `start`.
+pub data Demonstration { number: Number, start: Int }
+
+// This is none once the demonstration is over.
+pub fn Demonstration.lesson_at(self, time: Int) -> Lesson? {
+  match @number {
+    :whole_dance => medley.get((time - @start) / passage_milliseconds)
+    :one_step(step) if time - @start < lesson_milliseconds => lesson_for(step)
+    :one_step(_) => none
+  }
+}
