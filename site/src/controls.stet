@@ -1,4 +1,5 @@
 // The buttons under the stage.
+import ./band
 import ./keys
 import ./performance
 import ./rules/contact { Tap }
@@ -50,7 +51,8 @@ pub view Options() {
       />
       <span>"{performance.pulse.tempo} bpm"</span>
     </label>
-    <Switch label="Sound" is_on={performance.has_sound} on.flip={performance.set_sound(value)}/>
+    <Switch label="Tune" is_on={band.has_tune} on.flip={band.set_tune(value)}/>
+    <Switch label="Sound" is_on={band.has_sound} on.flip={band.set_sound(value)}/>
   </div>
 }
 

@@ -1,6 +1,7 @@
 // Helpers that listen to the page.
 import ./rules/contact { Tap }
 import ./rules/timbre { Blow }
+import ./rules/tune { Note }
 import ./speaker { Speaker }
 
 pub data FakeSpeaker {}
@@ -8,6 +9,7 @@ pub data FakeSpeaker {}
 pub FakeSpeaker is Speaker {
   fn wake(self) {}
   fn knock(self, _blow: Blow, _delay: Int) {}
+  fn note(self, _note: Note) {}
 }
 
 pub fn knocks_heard() -> List<Blow> { Speaker.knock.calls.map(call => call.args.blow) }
@@ -17,3 +19,7 @@ pub fn taps_heard() -> List<Tap> {
 }
 
 pub fn footfalls_heard() -> List<Blow> { knocks_heard().filter(knock => knock.source is :foot(_)) }
+
+pub fn melody_heard() -> List<Int> {
+  Speaker.note.calls.filter(call => call.args.note.is_melody).map(call => call.args.note.pitch)
+}

@@ -1,4 +1,5 @@
 // The state of the performance, and the loop that moves it on.
+import ./band
 import ./progress
 import ./rules/contact { Tap }
 import ./rules/hold { Hold }
@@ -18,7 +19,6 @@ pub var show = Show()
 pub var hold = Hold {}
 pub var recent = Events {}
 pub var transcript = Transcript()
-pub var has_sound = true
 pub var keeps_beat = false
 pub var pulse = Pulse { finger: :rap, tempo: 130 }
 
@@ -39,8 +39,6 @@ pub fn tap(finger: Tap) {
   take_in(@show.tap(finger), @show.dance.time)
 }
 
-pub fn set_sound(is_on: Bool) { @has_sound = is_on }
-
 pub fn set_keeps_beat(is_on: Bool) {
   take_over()
   @keeps_beat = is_on
@@ -60,6 +58,7 @@ pub fn demonstrate(number: Number) {
   Speaker.wake()
   @demonstration = Demonstration { number, start: @show.dance.time }
   @practicing = if number is :one_step(step) { step } else { none }
+  band.from_the_top()
   @keeps_beat = false
   @is_players_turn = false
 }
@@ -97,12 +96,9 @@ fn follow_demonstration() {
   }
 }
 
-// A frame's knocks are each delayed by how long after its `start` they fell, to keep their rhythm.
+// `start` is when the stretch of time that these events fell in began.
 fn take_in(events: Events, start: Int) {
-  if @has_sound {
-    for knock in events.knocks { speaker.sound(knock, knock.time - start) }
-  }
-
+  band.play(events.knocks, start)
   if @is_players_turn {
     for call in events.calls {
       progress.credit(call)

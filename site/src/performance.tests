@@ -1,5 +1,5 @@
 import test_tabs { css, open_tab, wait }
-import ./listening { FakeSpeaker, footfalls_heard, knocks_heard, taps_heard }
+import ./listening { FakeSpeaker, footfalls_heard, knocks_heard, melody_heard, taps_heard }
 
 with test_tabs, Speaker = FakeSpeaker {}
 
@@ -64,7 +64,7 @@ test "with the sound off, nothing is heard until it's on again" {
   before = knocks_heard().size
   tab.press("f")
   wait(1s)
-  expect knocks_heard().size == before
+  expect knocks_heard().size == before and melody_heard().is_empty()
   tab.click("Sound")
   tab.press("a")
   expect taps_heard() == [:tick]
@@ -98,4 +98,15 @@ test "on the tempo slider the arrow keys set the tempo, and the letters still dr
   for key in ["right", "right", "right", "s"] { tab.press_in("Tempo", key) }
   expect tab.is_visible("145 bpm") and tab.is_visible("Flat-footed, upright")
   expect taps_heard() == [:pat]
+}
+
+test "the tune follows the taps and not his feet, and can be turned off by itself" {
+  tab = open_tab("/")
+  for beat in 0..5 {
+    if beat == 3 { tab.click("Tune") }
+    tab.press("d")
+    wait(800ms)
+  }
+
+  expect melody_heard() == [67, 67, 69, 71, 69] and taps_heard().size == 5
 }

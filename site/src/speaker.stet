@@ -1,12 +1,14 @@
 // The way out for sound. Tests put a fake in its place, and listen to that.
 import ./rules/plank { Knock }
 import ./rules/timbre { Blow }
+import ./rules/tune { Note }
 
 // Each `delay` is in milliseconds from now.
 pub port Speaker {
   // A browser allows sound only once someone has pressed something, so each press calls this.
   wake()
   knock(blow: Blow, delay: Int)
+  note(note: Note)
 }
 
 // Only the plank can make a Knock, and app.stet claims that this is the only way to sound one.

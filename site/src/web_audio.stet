@@ -3,6 +3,7 @@ import browser
 import random
 import ./rules/plank { along }
 import ./rules/timbre { Blow }
+import ./rules/tune { Note }
 import ./speaker { Speaker }
 
 const echo_seconds = 0.7
@@ -19,6 +20,7 @@ pub data WebAudio {}
 pub WebAudio is Speaker {
   fn wake(self) { wake_room() }
   fn knock(self, blow: Blow, delay: Int) { play_knock(blow, delay) }
+  fn note(self, note: Note) { play_note(note) }
 }
 
 fn wake_room() {
@@ -39,6 +41,29 @@ fn play_knock(blow: Blow, delay: Int) {
   source.connect(panner)
   panner.connect(input)
   source.start(context.current_time + F64(delay) / 1000.0)
+}
+
+// A squeezebox has two reeds for each note, a little out of tune with each other. They swell in and
+// out, so a note is never mistaken for a knock.
+fn play_note(note: Note) {
+  Room { context, input } = audible_room() else return
+  start = context.current_time + F64(note.delay) / 1000.0
+  release = start + 0.8 * F64(note.length) / 1000.0
+  casing =
+    BiquadFilterNode(context, type: :lowpass, frequency: if note.is_melody { 2400 } else { 900 })
+  bellows = GainNode(context, gain: 0)
+  bellows.gain.set_target_at_time(if note.is_melody { 0.028 } else { 0.014 }, start, 0.012)
+  bellows.gain.set_target_at_time(0, release, 0.02)
+  casing.connect(bellows)
+  bellows.connect(input)
+
+  hertz = 440.0 * (F64(note.pitch - 69) / 12.0).exp2()
+  for cents in [-5, 5] {
+    reed = OscillatorNode(context, type: :sawtooth, frequency: hertz, detune: cents)
+    reed.connect(casing)
+    reed.start(start)
+    reed.stop(release + 0.15)
+  }
 }
 
 action resume(context: AudioContext) {

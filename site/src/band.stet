@@ -1,0 +1,28 @@
+// Decides what's heard: the knocks, and the tune that follows the taps.
+import ./rules/plank { Knock }
+import ./rules/tune { Accompanist }
+import ./speaker { Speaker }
+
+pub var has_sound = true
+pub var has_tune = true
+var accompanist = Accompanist()
+
+pub fn set_sound(is_on: Bool) { @has_sound = is_on }
+
+pub fn set_tune(is_on: Bool) { @has_tune = is_on }
+
+pub fn from_the_top() { @accompanist = Accompanist() }
+
+// A frame's knocks are each delayed by how long after its `start` they fell, to keep their rhythm.
+pub fn play(knocks: [Knock], start: Int) {
+  if not @has_sound { return }
+  for knock in knocks {
+    delay = knock.time - start
+    speaker.sound(knock, delay)
+    if @has_tune and knock.source is :hand(_) {
+      for note in @accompanist.follow(knock.time) {
+        Speaker.note(tune.Note { ..note, delay: delay + note.delay })
+      }
+    }
+  }
+}

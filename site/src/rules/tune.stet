@@ -1,0 +1,77 @@
+// A squeezebox player who follows the drummer. Each tap brings the next beat of a jig, played at
+// the pace of the tapping.
+
+// This is "The Kesh", a traditional Irish jig. Each word is a beat of three notes, named as in ABC
+// notation, and a dash holds the note before it.
+const first_part = "G-- GAB A-- ABd edd gdd edB dBA G-- GAB A-- ABd edd gdB AGF G--"
+const second_part = "B-- dBd ege dBA B-- dBG ABA AGA B-- dBd ege dBd g-- aga bgf g--"
+
+const melody: List<Text> = [first_part, first_part, second_part, second_part].join(" ")
+  .split(' ')
+  .list()
+  .map(word => "{word}")
+
+// There's one major chord for each beat.
+const chords = "GGDDCGGDGGDDCGDG".repeat(2) + "GGCGGGDDGGCGGDDG".repeat(2)
+
+// Taps that come quicker than the shortest beat are only ornaments. These are in milliseconds.
+const shortest_beat = 260
+const longest_beat = 900
+const usual_beat = 480
+const longest_wait = 4000
+
+// `pitch` is a MIDI note number, and `delay` and `length` are in milliseconds.
+pub data Note { pitch: Int, delay: Int, length: Int, is_melody: Bool }
+
+pub type Accompanist { next_beat: Int = 0, pace: Int = usual_beat, last_played: Int? = none }
+
+pub fn Accompanist.new() -> Accompanist { Accompanist {} }
+
+// Gives the notes to play for a tap at this time.
+pub fn Accompanist.follow(edit self, time: Int) -> List<Note> {
+  if @last_played is some(before) {
+    gap = time - before
+    if gap < shortest_beat { return [] }
+    if gap <= longest_beat { @pace = gap }
+    if gap > longest_wait { self = Accompanist() }
+  }
+
+  beat = @next_beat
+  @next_beat = (beat + 1) % melody.size
+  @last_played = time
+  tune_notes(melody[beat], @pace / 3) + oom_pah(pitch_of(chords[beat]) - 12, @pace / 3)
+}
+
+// The key is G major, so F is sharp.
+fn pitch_of(letter: u8) -> Int {
+  degree = "CDEFGABcdefgab".bytes.find(letter) else panic("the tune has a letter that isn't a note")
+  60 + 12 * (degree / 7) + [0, 2, 4, 6, 7, 9, 11][degree % 7]
+}
+
+fn tune_notes(word: Str, quaver: Int) -> List<Note> {
+  var notes = List<Note>()
+  for i, letter in word.bytes {
+    if letter == '-' {
+      notes[notes.size - 1].length += quaver
+    } else {
+      notes.push(Note {
+        pitch: pitch_of(letter),
+        delay: i * quaver,
+        length: quaver,
+        is_melody: true,
+      })
+    }
+  }
+
+  notes
+}
+
+// A bass note on the beat, and the chord just before the next one.
+fn oom_pah(root: Int, quaver: Int) -> List<Note> {
+  [(-12, 0), (0, 2), (4, 2), (7, 2)].map(((interval, place)) => Note {
+    pitch: root + interval,
+    delay: place * quaver,
+    length: quaver,
+    is_melody: false,
+  })
+}
