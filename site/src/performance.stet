@@ -1,6 +1,7 @@
 // The state of the performance, and the loop that moves it on.
 import ./band
 import ./progress
+import ./rules/caller { Call }
 import ./rules/contact { Tap }
 import ./rules/hold { Hold }
 import ./rules/lessons { Demonstration, Number }
@@ -99,14 +100,15 @@ fn follow_demonstration() {
 // `start` is when the stretch of time that these events fell in began.
 fn take_in(events: Events, start: Int) {
   band.play(events.knocks, start)
-  if @is_players_turn {
-    for call in events.calls {
-      progress.credit(call)
-      if @practicing == call.step { @practicing = none }
-    }
-  }
-
+  for call in events.calls { acknowledge(call) }
   @transcript.record(events)
   @recent.add(events)
   @recent.forget_before(@show.dance.time - memory)
+}
+
+fn acknowledge(call: Call) {
+  if edit @demonstration is some(demonstration) { demonstration.notice(call.step) }
+  if not @is_players_turn { return }
+  progress.credit(call)
+  if @practicing == call.step { @practicing = none }
 }

@@ -14,6 +14,7 @@ test "the welcome stays until the first tap" {
 }
 
 test "a lesson shows its step, and the book counts it only when the player follows the advice" {
+  set_time_limit(120s)
   tab = open_tab("/")
   tab.click("Show me the heel kick")
   expect becomes_true(9s, () => tab.is_visible("Heel kick!"))

@@ -23,7 +23,9 @@ pub table lesson_for(step: Step) -> Lesson {
   :mule_kick       => lesson(-70, 100, :thump, 200)
 }
 
+// No two dances are alike, so a lesson that hasn't brought out its step yet goes on for longer.
 const lesson_milliseconds = 9000
+const longest_lesson = 25000
 
 // The medley changes every eight beats.
 const medley_tempo = 125
@@ -43,13 +45,18 @@ const medley = [
 pub type Number = whole_dance | one_step(Step)
 
 // The page is playing this number by itself, and began at `start`.
-pub data Demonstration { number: Number, start: Int }
+pub data Demonstration { number: Number, start: Int, has_shown_step: Bool = false }
+
+pub fn Demonstration.notice(edit self, danced: Step) {
+  if @number == :one_step(danced) { @has_shown_step = true }
+}
 
 // This is none once the demonstration is over.
 pub fn Demonstration.lesson_at(self, time: Int) -> Lesson? {
+  length = if @has_shown_step { lesson_milliseconds } else { longest_lesson }
   match @number {
     :whole_dance => medley.get((time - @start) / passage_milliseconds)
-    :one_step(step) if time - @start < lesson_milliseconds => lesson_for(step)
+    :one_step(step) if time - @start < length => lesson_for(step)
     :one_step(_) => none
   }
 }

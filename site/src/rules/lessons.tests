@@ -26,3 +26,11 @@ test "the whole dance has shuffles, rolls and kicks, and ends after 64 beats" {
 
   expect families.size == 3 and beats == 64
 }
+
+test "a lesson runs over until its own step has been seen, but not for ever" {
+  var demonstration = Demonstration { number: :one_step(:slap_kick), start: 1000 }
+  demonstration.notice(:heel_kick)
+  expect demonstration.lesson_at(25999) is not none and demonstration.lesson_at(26000) is none
+  demonstration.notice(:slap_kick)
+  expect demonstration.lesson_at(9999) is not none and demonstration.lesson_at(10000) is none
+}
