@@ -21,7 +21,8 @@ html, body { background: #17100b; color: var(--cream) }
 /* The stage is as wide as it can be while everything under it still fits in the window. */
 main {
   display: grid;
-  grid-template-columns: minmax(0, max(40rem, (100dvh - 16.5rem) * 1000 / 640)) 22.5rem;
+  --stage-column: minmax(0, max(40rem, (100dvh - 14.5rem) * 1000 / 640));
+  grid-template-columns: var(--stage-column) 22.5rem;
   justify-content: center;
   gap: 12px 20px;
   padding: 16px 20px;
@@ -44,7 +45,15 @@ h1 { font-size: 1.9rem; letter-spacing: 0 }
 .for-touch { display: none }
 
 @media (max-width: 60rem) {
-  main { grid-template-columns: minmax(0, 1fr); padding: 12px }
+  main { grid-template-columns: var(--stage-column); padding: 12px }
+  #tape { order: 1 }
+}
+
+/* On a phone the stage is cropped to the hands and the doll, so that he can be larger. */
+@media (max-width: 40rem) {
+  h1 { font-size: 1.6rem }
+  #stage { width: 135%; max-width: none; margin-left: -27% }
+  #stance { bottom: 3.3rem }
 }
 
 @media (pointer: coarse) {

@@ -54,6 +54,12 @@ li { flex: none; display: grid; align-content: start; justify-items: center; gap
 li.named { padding-inline: 7px; border-radius: 8px; background: var(--edge); opacity: 1 }
 li small { color: var(--cream); font-size: 12px; line-height: 1.3 }
 
+@media (max-width: 40rem) {
+  #caption { top: 11cqw; max-width: 56cqw }
+  #caption strong { font-size: 7.5cqw }
+  #caption p { flex-wrap: wrap; row-gap: 0 }
+}
+
 @media (prefers-reduced-motion: reduce) {
   #caption > div { animation: none }
 }

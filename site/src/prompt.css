@@ -4,3 +4,10 @@ p { margin: 0; text-shadow: 0 2px 6px #000a }
 
 #prompt { position: absolute; left: 16cqw; bottom: 0.5cqw; display: flex; align-items: center; gap: 1.5cqw; font-size: max(0.7rem, 1.7cqw); pointer-events: none }
 button { pointer-events: auto }
+
+@media (max-width: 40rem) {
+  .welcome { top: 9cqw; font-size: 6.4cqw }
+  #prompt { position: static; gap: 10px; height: 3.25rem; padding: 0 8px; background: var(--panel); font-size: 0.8rem }
+  #prompt p { line-height: 1.25 }
+  button { flex: none }
+}
