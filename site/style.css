@@ -42,9 +42,11 @@ h1 { font-size: 1.9rem; letter-spacing: 0 }
 .spark { stroke: var(--foot); stroke-width: 2.5; stroke-linecap: round }
 #stance { margin: 0; position: absolute; right: 2cqw; bottom: 0.7cqw; font-size: max(0.7rem, 1.7cqw); line-height: 1.5; pointer-events: none }
 
+button svg { fill: currentColor }
+
 .for-touch { display: none }
 
-@media (max-width: 60rem) {
+@media (max-width: 65rem) {
   main { grid-template-columns: var(--stage-column); padding: 12px }
   #tape { order: 1 }
 }

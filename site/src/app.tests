@@ -28,3 +28,12 @@ test "pressing things at random breaks nothing" {
   tab.set_frame_rate(5)
   tab.run_random_steps(30)
 }
+
+test "in a small window, the words on the stage stay apart" {
+  tab = open_tab("/")
+  tab.resize(each(660, 980), 600)
+  tab.click("Show me the mule kick")
+  expect becomes_true(1s, () => tab.is_visible("Knees bent, leaning forward"))
+  tab.click("Stop")
+  expect not tab.bounding_box(css("#prompt p")).overlaps(tab.bounding_box(css("#stance")))
+}

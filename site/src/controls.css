@@ -20,10 +20,10 @@
 
 .options { display: flex; flex-wrap: wrap; align-items: center; gap: 8px 16px }
 .options label { display: flex; align-items: center; gap: 6px; white-space: nowrap }
+.options input { margin-block: 0; align-self: center }
 .tempo input { width: 6rem }
 .tempo span { width: 4em; color: var(--faint); font-variant-numeric: tabular-nums }
 
 @media (pointer: coarse) {
-  .pad { min-height: 72px; font-weight: 600 }
-  .pad b { display: none }
+  .pad { flex-direction: column; min-height: 72px }
 }

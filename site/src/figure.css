@@ -21,3 +21,4 @@
 .chain { fill: none; stroke: #f2c14e; stroke-width: 2; stroke-dasharray: 1 3 }
 .seam { stroke: #0002 }
 .stripe { stroke: #c2362b; stroke-width: 5; stroke-linecap: butt }
+.shadow { fill: none; stroke: #06100c; stroke-linecap: round; stroke-linejoin: round; opacity: 0.2 }

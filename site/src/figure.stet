@@ -1,7 +1,7 @@
 // The drawing of the doll. Each piece is drawn hanging straight down from a pin at the origin, and
 // is then put where the skeleton says.
 import ./rules/doll { Doll }
-import ./rules/geometry { Point, down }
+import ./rules/geometry { Point, down, point }
 import ./rules/skeleton { Chain, Piece, Side }
 
 pub view Figure(doll: Doll) {
@@ -95,4 +95,28 @@ view Head() {
     <path class="felt" d="M-38-189Q2-181 43-189Q44-180 32-179H-27Q-39-180-38-189Z"/>
     <path class="feather" d="M-15-190Q-40-204-37-232Q-15-218-15-190Z"/>
   </g>
+}
+
+// His shadow on the wall, in a few thick strokes.
+pub view Shadow(doll: Doll) {
+  limbs = Side.all.map(
+    side => outline(doll.leg(side), point(34.0, 12.0)) + outline(doll.arm(side), point(0.0, 14.0))
+  )
+
+  <g
+    class="shadow"
+    transform="translate({(doll.hips.x + 74.0).to_fixed(1)} {(doll.hips.y + 16.0).to_fixed(1)})"
+  >
+    <path d={limbs.join("")} stroke-width="21"/>
+    <g transform={placing(Piece { pin: Point {}, direction: doll.body })}>
+      <path d="M0-16V-94M3-160V-188" stroke-width="62"/>
+      <path d="M-36-180L40-189" stroke-width="9"/>
+    </g>
+  </g>
+}
+
+// A path through a limb's pins, and on to a spot on its last piece.
+fn outline(chain: Chain, end: Point) -> Text {
+  spots = [chain.upper.pin, chain.lower.pin, chain.tip.pin, chain.tip.at(end)]
+  "M" + spots.map(spot => "{spot.x.to_fixed(1)} {spot.y.to_fixed(1)}").join("L")
 }

@@ -57,7 +57,7 @@ li small { color: var(--cream); font-size: 12px; line-height: 1.3 }
 @media (max-width: 40rem) {
   #caption { top: 11cqw; max-width: 56cqw }
   #caption strong { font-size: 7.5cqw }
-  #caption p { flex-wrap: wrap; row-gap: 0 }
+  #caption p { max-width: 42cqw; flex-wrap: wrap; row-gap: 0 }
 }
 
 @media (prefers-reduced-motion: reduce) {

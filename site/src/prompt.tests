@@ -20,7 +20,7 @@ test "a lesson shows its step, and the book counts it only when the player follo
   expect becomes_true(9s, () => tab.is_visible("Heel kick!"))
   wait(14s)
   expect tab.texts(css("#found")) == ["0 of 9 danced"]
-  expect tab.texts(css("#prompt p")) == ["Your turn: point at the ring, and rap with D."]
+  expect tab.texts(css("#prompt p")) == ["Your turn: point at the ring, and drum D."]
   expect tab.texts(css(".step-heel_kick p")) == ["Knees bent, leaning back · Rap at 160 bpm"]
   expect numbers(tab, "#target", "transform") == [420.0, 437.5]
 
@@ -58,4 +58,12 @@ test "a dance goes on while the mouse passes over the stage" {
   tab.hover(css("h1"))
   wait(1200ms)
   expect taps_heard() == [:rap, :rap, :rap] and tab.is_visible("Flat-footed, upright")
+}
+
+test "the player is told when he's held too high to dance" {
+  tab = open_tab("/")
+  for _ in 0..9 { tab.press("up") }
+  expect tab.is_visible("Lower him to reach the plank.")
+  tab.press("down")
+  expect not tab.is_visible("Lower him to reach the plank.")
 }

@@ -32,6 +32,7 @@ pub view Stage() {
     }
   >
     <scenery.Room/>
+    <figure.Shadow doll={dance.doll}/>
     <scenery.Stool/>
     <Board plank={dance.plank}/>
     <scenery.Clamp/>

@@ -52,7 +52,7 @@ fn play_note(note: Note) {
   casing =
     BiquadFilterNode(context, type: :lowpass, frequency: if note.is_melody { 2400 } else { 900 })
   bellows = GainNode(context, gain: 0)
-  bellows.gain.set_target_at_time(if note.is_melody { 0.028 } else { 0.014 }, start, 0.012)
+  bellows.gain.set_target_at_time(if note.is_melody { 0.02 } else { 0.009 }, start, 0.012)
   bellows.gain.set_target_at_time(0, release, 0.02)
   casing.connect(bellows)
   bellows.connect(input)

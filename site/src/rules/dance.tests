@@ -34,7 +34,7 @@ test "plain beats come back as a clatter from both heels and both toes" {
 }
 
 test "lifted clear of the plank, he makes no sound however hard it's thumped" {
-  expect answer_to(Hold { height: 100, lean: each(-100, 0, 100) }, :thump).is_empty()
+  expect answer_to(Hold { height: each(85, 100), lean: each(-100, 0, 100) }, :thump).is_empty()
 }
 
 test "leaning back favors his heels, and leaning forward or rising favors his toes" {

@@ -33,6 +33,9 @@ pub fn Hold.nudged(self, up: Int, forward: Int) -> Hold {
   Hold { height: (@height + up).clamp(-100, 100), lean: (@lean + forward).clamp(-100, 100) }
 }
 
+// From this height up, not even a thump reaches his toes.
+pub fn Hold.is_out_of_reach(self) -> Bool { @height >= 85 }
+
 pub fn Hold.description(self) -> Text { "{height_in_words(@height)}, {lean_in_words(@lean)}" }
 
 table height_in_words(height: Percent) -> Str {
