@@ -16,7 +16,7 @@ pub type Dance {
 pub fn Dance.new() -> Dance { Dance {} }
 
 // The knock is of a heel or a toe that's on the plank at this moment, and is at that very place.
-spec fn Dance.accounts_for(self, knock: Knock) -> Bool {
+pub spec fn Dance.accounts_for(self, knock: Knock) -> Bool {
   :foot(sole) = knock.source else return false
   spot = @doll.spot(sole)
   spot.y >= @plank.surface(spot.x) and knock.x == spot.x and knock.time == @time

@@ -53,6 +53,11 @@ pub fn Show.tap(edit self, finger: Tap) -> Events {
 
 // A pulse counts from the latest tap, whoever made it, so it falls in behind the player.
 pub fn Show.advance(edit self, hold: Hold, milliseconds: Int, pulse: Pulse? = none) -> Events {
+  // No hand is heard unless one is keeping the beat.
+  claim if pulse is none {
+    every knock in result.knocks { knock.source is :foot(_) }
+  }
+
   var events = Events {}
   for _ in 0..milliseconds {
     if pulse is some(steady) and @is_due(steady) { events.add(@tap(steady.finger)) }
@@ -68,6 +73,8 @@ fn Show.is_due(self, pulse: Pulse) -> Bool {
 }
 
 fn Show.tick(edit self, hold: Hold) -> Events {
+  claim every knock in result.knocks { (old @dance).accounts_for(knock) }
+
   knocks = @dance.tick(hold)
   moves = knocks.filter_map(move_of) + @flights()
   var calls = List<Call>()
