@@ -1,3 +1,4 @@
+import random
 import ./contact { Part }
 
 pub fn pass(edit dance: Dance, hold: Hold, milliseconds: Int) -> List<Knock> {
@@ -54,6 +55,16 @@ test "left alone, he falls silent" {
   expect pass(edit dance, hold, 3000).is_empty()
 }
 
+fn expect_in_place(dance: Dance) {
+  expect 500.0 < dance.doll.hips.x < 800.0 and 150.0 < dance.doll.hips.y < 450.0
+  for sole in contact.all {
+    spot = dance.doll.spot(sole)
+
+    // The plank is drawn 14 thick.
+    expect spot.y < dance.plank.surface(spot.x) + 14.0
+  }
+}
+
 test "however he's played, he stays on his stick and above the plank" (
   moves: List<(Hold, Tap?, u8)>,
 ) {
@@ -62,13 +73,20 @@ test "however he's played, he stays on his stick and above the plank" (
     if tap is some(finger) { _ = dance.tap(finger) }
     for _ in 0..pause {
       _ = dance.tick(hold)
-      expect 500.0 < dance.doll.hips.x < 800.0 and 150.0 < dance.doll.hips.y < 450.0
-      for sole in contact.all {
-        spot = dance.doll.spot(sole)
+      expect_in_place(dance)
+    }
+  }
+}
 
-        // The plank is drawn 14 thick.
-        expect spot.y < dance.plank.surface(spot.x) + 14.0
-      }
+// With this seed, a foot once went right through the plank.
+test "he stays in place through three minutes of being flung about" {
+  var dance = Dance(), dice = random.new(2)
+  for _ in 0..1600 {
+    hold = Hold { height: dice.between(-100, 100), lean: dice.between(-100, 100) }
+    _ = dance.tap(Tap.all[dice.below(4)])
+    for _ in 0..dice.below(250) {
+      _ = dance.tick(hold)
+      expect_in_place(dance)
     }
   }
 }

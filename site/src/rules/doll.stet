@@ -14,6 +14,7 @@ const stick_radians_per_second = 4.0 * tau
 const stick_damping = 0.35
 const leans_per_second = 14.0
 
+const contact_rounds = 4
 const sole_bounce = 0.4
 const slowest_bounce = 60.0
 const sole_grip = 0.5
@@ -85,15 +86,24 @@ pub fn Doll.advance(edit self, hold: Hold, edit board: Plank, seconds: F64) {
   for edit leg in @legs { leg.swing(pull, seconds) }
   for edit arm in @arms { arm.swing(pull, seconds) }
 
-  for sole in contact.all {
-    if board.touches(@spot(sole)) { @rebound(sole, edit board) }
-  }
+  @meet_plank(edit board)
 
   body = @body.turned((hold.angle() - lean) * leans_per_second * seconds)
   for edit leg in @legs { leg.turn(body, seconds) }
   for edit arm in @arms { arm.turn(body, seconds) }
   @body = body
   @hips += @velocity * seconds
+}
+
+// A blow on a foot that's against its stop has to pass on up the leg, which takes a few rounds.
+fn Doll.meet_plank(edit self, edit board: Plank) {
+  touching = contact.all.filter(sole => board.touches(@spot(sole)))
+  for _ in 0..contact_rounds {
+    for sole in touching {
+      @rebound(sole, edit board)
+      @legs[Int(sole.side)].meet_stops(@body)
+    }
+  }
 }
 
 // Pushes a sole and the plank apart. The leg, the body and the plank each take a share of the blow.

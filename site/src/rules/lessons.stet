@@ -27,6 +27,11 @@ pub table lesson_for(step: Step) -> Lesson {
 const lesson_milliseconds = 9000
 const longest_lesson = 25000
 
+// Each try begins by lifting him for a moment, in case his feet are tucked under him.
+const lifting_milliseconds = 500
+
+fn Lesson.lifted(self) -> Lesson { Lesson { ..self, hold: Hold { ..@hold, height: 60 } } }
+
 // The medley changes every eight beats.
 const medley_tempo = 125
 const passage_milliseconds = 8 * 60000 / medley_tempo
@@ -53,10 +58,10 @@ pub fn Demonstration.notice(edit self, danced: Step) {
 
 // This is none once the demonstration is over.
 pub fn Demonstration.lesson_at(self, time: Int) -> Lesson? {
+  elapsed = time - @start
+  :one_step(step) = @number else return medley.get(elapsed / passage_milliseconds)
   length = if @has_shown_step { lesson_milliseconds } else { longest_lesson }
-  match @number {
-    :whole_dance => medley.get((time - @start) / passage_milliseconds)
-    :one_step(step) if time - @start < length => lesson_for(step)
-    :one_step(_) => none
-  }
+  if elapsed >= length { return none }
+  is_lifting = elapsed % lesson_milliseconds < lifting_milliseconds
+  if is_lifting { lesson_for(step).lifted() } else { lesson_for(step) }
 }

@@ -1,16 +1,25 @@
 import ./show { Show }
 
+fn is_shown(edit show: Show, step: Step) -> Bool {
+  demonstration = Demonstration { number: :one_step(step), start: show.dance.time }
+  while demonstration.lesson_at(show.dance.time) is some(now) {
+    if show.advance(now.hold, 16, pulse: now.pulse).calls.any(call => call.step == step) {
+      return true
+    }
+  }
+
+  false
+}
+
 test "each lesson brings out its step, whatever he was dancing before" {
   step = Step.all[each(0..Step.all.size)]
-  Lesson { hold, pulse } = lesson_for(step)
   for before in Step.all {
     for pause in [0, 5000] {
       var show = Show()
       earlier = lesson_for(before)
       _ = show.advance(earlier.hold, 2000, pulse: earlier.pulse)
       _ = show.advance(earlier.hold, pause)
-      calls = show.advance(hold, lesson_milliseconds, pulse: pulse).calls
-      expect calls.any(call => call.step == step)
+      expect is_shown(edit show, step)
     }
   }
 }

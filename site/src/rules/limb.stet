@@ -65,11 +65,16 @@ pub fn Limb.swing(edit self, pull: Point, seconds: F64) {
   @push(torque, seconds)
 }
 
-// Turns the pieces by their spins, after bouncing any that has reached its joint's stop.
-pub fn Limb.turn(edit self, body: Direction, seconds: F64) {
+// Bounces each piece that has reached its joint's stop.
+pub fn Limb.meet_stops(edit self, body: Direction) {
   @stop(0, body.angle_to(@pose.upper))
   @stop(1, @pose.upper.angle_to(@pose.lower))
   @stop(2, @pose.lower.angle_to(@pose.tip))
+}
+
+// Turns the pieces by their spins, as far as their stops allow.
+pub fn Limb.turn(edit self, body: Direction, seconds: F64) {
+  @meet_stops(body)
   @spin = @spin.map(spin => spin.clamp(-fastest_spin, fastest_spin))
   @pose = Pose {
     upper: @pose.upper.turned(@spin.x * seconds),

@@ -15,5 +15,7 @@ test "a transcript is always the end of his moves, with each named step in its p
     expect named == all.calls[all.calls.size - named.size..].map(call => (call.step, call.moves))
   }
 
-  expect transcript.entries.size == 48 and transcript.entries.any(entry => entry.step is not none)
+  // A full transcript is up to three entries shorter just after it has gathered a step.
+  expect 45 <= transcript.entries.size <= 48
+  expect transcript.entries.any(entry => entry.step is not none)
 }
