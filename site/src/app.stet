@@ -1,3 +1,4 @@
+import widgets/tooltips
 import ./book { Book }
 import ./controls
 import ./keys
@@ -10,6 +11,7 @@ import ./web_audio { WebAudio }
 
 with Speaker = WebAudio {}
 
+// Nothing on the page can sound a knock that the plank didn't make.
 claim never uses Speaker.knock except [speaker.sound]
 
 view Page() {
@@ -42,5 +44,6 @@ view Page() {
       </div>
     </div>
     <Book/>
+    <tooltips.Tooltips/>
   </main>
 }

@@ -15,7 +15,7 @@ h3 {
 }
 
 ul { flex: 1; display: grid; margin: 0; padding: 0 }
-li { display: grid; grid-template-columns: 1fr auto auto; align-items: center; align-content: center; gap: 2px 10px; margin: 0; padding: 5px 8px; border-radius: 8px }
+li { display: grid; grid-template-columns: 1fr auto auto; align-items: center; align-content: center; gap: 2px 10px; margin: 0; padding: 3px 8px; border-radius: 8px }
 h4 { margin: 0; color: var(--faint); font: 700 1.05rem var(--font-heading); letter-spacing: 0 }
 .found h4 { color: var(--cream) }
 h4 small { margin-left: 6px; color: #9fd49a; font: 600 0.75rem var(--font-sans) }

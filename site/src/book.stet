@@ -47,7 +47,7 @@ view Row(step: Step) {
     <button
       class="icon"
       aria-label="Show me the {step.title.lower_ascii()}"
-      title="Show me"
+      data-tip="Show me"
       aria-pressed={is_showing}
       on.click={if is_showing { performance.stop_showing() } else { show_me(step) }}
     >

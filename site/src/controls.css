@@ -24,6 +24,14 @@
 .tempo input { width: 6rem }
 .tempo span { width: 4em; color: var(--faint); font-variant-numeric: tabular-nums }
 
+/* In a short window the pads shrink, so that the options fit beside them. */
+@media (min-width: 65rem) and (max-height: 48rem) {
+  .pads { flex-basis: 11rem; gap: 4px }
+  .pad { flex-direction: column; font-size: 0.7rem; line-height: 1.15 }
+  .options { column-gap: 10px }
+  .tempo input { width: 4rem }
+}
+
 @media (pointer: coarse) {
   .pad { flex-direction: column; min-height: 72px }
 }

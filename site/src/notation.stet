@@ -20,7 +20,7 @@ fn in_words(side: Side, motion: Motion) -> Text { "{side.name} {motion.label}" }
 view Mark(side: Side, motion: Motion) {
   words = in_words(side, motion)
 
-  <span class="mark {side.name} {motion.name}" role="img" aria-label={words} title={words}>
+  <span class="mark {side.name} {motion.name}" role="img" aria-label={words} data-tip={words}>
     {symbol(motion)}
   </span>
 }
