@@ -47,7 +47,6 @@ view Row(step: Step) {
     <button
       class="icon"
       aria-label="Show me the {step.title.lower_ascii()}"
-      data-tip="Show me"
       aria-pressed={is_showing}
       on.click={if is_showing { performance.stop_showing() } else { show_me(step) }}
     >
