@@ -110,3 +110,11 @@ test "the tune follows the taps and not his feet, and can be turned off by itsel
 
   expect melody_heard() == [67, 67, 69, 71, 69] and taps_heard().size == 5
 }
+
+test "a thump is heard as harder than a tick, and further out along the plank" {
+  tab = open_tab("/")
+  tab.press("a")
+  tab.press("f")
+  taps = knocks_heard().filter(blow => blow.source is :hand(_))
+  expect taps.map(blow => (blow.x, blow.force.round_to(2))) == [(262.0, 0.47), (349.0, 1.0)]
+}
