@@ -49,6 +49,17 @@ test "a pause of 400 ms is allowed, and a longer one breaks the step" {
   expect called("TT........t").is_empty()
 }
 
+fn is_heel_kick(heel_time: Int, flight_time: Int) -> Bool {
+  var caller = Caller()
+  _ = caller.hear(Move { side: :left, motion: :heel, time: heel_time })
+  caller.hear(Move { side: :left, motion: :fly_front, time: flight_time })?.step == :heel_kick
+}
+
+test "moves may share a millisecond, but are no step if their times run backward" {
+  expect is_heel_kick(1000, 1000) and is_heel_kick(1000, 1400)
+  expect not is_heel_kick(1000, each(999, 0, 1401))
+}
+
 // A slow model, which looks for each spelling at the end of the letters so far.
 fn searched(letters: Str) -> List<Step> {
   var unnamed = "", found = List<Step>()

@@ -49,10 +49,11 @@ pub const longest_pattern = 4
 // A silence of more than this many milliseconds breaks a step.
 pub const longest_pause = 400
 
-// The moves are the step's whole pattern, in order, with nothing else among them and no long pause.
+// The moves are the step's whole pattern, in order of time, with nothing else among them and no
+// long pause. Two may fall in the same millisecond.
 pub spec fn spells(moves: [Move], step: Step) -> Bool {
   moves.size == pattern(step).size and every i in 0..moves.size {
-    (i == 0 or moves[i].time - moves[i - 1].time <= longest_pause) and match pattern(step)[i] {
+    (i == 0 or 0 <= moves[i].time - moves[i - 1].time <= longest_pause) and match pattern(step)[i] {
       :lead(motion) => moves[i].motion == motion and moves[i].side == moves[0].side
       :other(motion) => moves[i].motion == motion and moves[i].side != moves[0].side
     }
@@ -67,7 +68,7 @@ pub fn matches(moves: [Move], step: Step) -> Bool {
   for i, move in moves {
     beat: Beat = if move.side == moves[0].side { :lead(move.motion) } else { :other(move.motion) }
     if beat != beats[i] { return false }
-    if i > 0 and move.time - moves[i - 1].time > longest_pause { return false }
+    if i > 0 and not (0 <= move.time - moves[i - 1].time <= longest_pause) { return false }
   }
 
   true
@@ -79,6 +80,9 @@ pub proof fn captions_are_believable(moves: [Move], step: Step) {
 
   // Legs that only wave in the air are never a step.
   claim moves.size >= 2 and moves[0].motion.is_contact
+
+  // A step never ends before it began, and is never pieced together from moves that are far apart.
+  claim 0 <= moves[moves.size - 1].time - moves[0].time <= 1200
 
   // A kick ends with a foot in the air, and nothing else does.
   claim (step.family == :kick) == not moves[moves.size - 1].motion.is_contact
