@@ -23,3 +23,6 @@ pub const all = [
   Contact { side: :right, part: :heel },
   Contact { side: :right, part: :toe },
 ]
+
+// Whatever goes through `all` takes in each heel and each toe, once.
+claim every sole: Contact { all.count(listed => listed == sole) == 1 }

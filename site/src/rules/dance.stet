@@ -22,8 +22,23 @@ pub spec fn Dance.accounts_for(self, knock: Knock) -> Bool {
   spot.y >= @plank.surface(spot.x) and knock.x == spot.x and knock.time == @time
 }
 
+// The knocks that are owed at this moment: one for each heel or toe that's landing.
+pub spec fn Dance.landings(self) -> [Knock] {
+  @landing(0) + @landing(1) + @landing(2) + @landing(3)
+}
+
+spec fn Dance.landing(self, i: Int) -> [Knock] {
+  require 0 <= i < contact.all.size
+
+  sole = @doll.approach(contact.all[i], @plank)
+  if @plank.landing(sole, @is_lifted[i], @time) is some(knock) { [knock] } else { [] }
+}
+
 pub fn Dance.tap(edit self, tap: Tap) -> Knock {
-  claim result.source == :hand(tap) and result.x == tap.x
+  claim result.source == :hand(tap) and result.x == tap.x and result.time == @time
+
+  // A tap moves only the plank, so it can't hide a landing.
+  claim identical(self, Dance { ..old self, plank: @plank })
 
   @plank.tap(tap, @time)
 }
@@ -31,6 +46,14 @@ pub fn Dance.tap(edit self, tap: Tap) -> Knock {
 // Moves on by one millisecond, and gives the knocks that his feet made.
 pub fn Dance.tick(edit self, hold: Hold) -> List<Knock> {
   claim every knock in result { (old self).accounts_for(knock) }
+
+  // No landing is lost or repeated, and a sole that has lifted is ready to knock again.
+  claim identical(result, (old self).landings())
+  claim every i in 0..contact.all.size {
+    @is_lifted[i] == old @plank.leaves_lifted(@doll.spot(contact.all[i]), @is_lifted[i])
+  }
+
+  claim @time == old @time + 1
 
   knocks = @listen()
   for knock in knocks {
@@ -45,6 +68,7 @@ pub fn Dance.tick(edit self, hold: Hold) -> List<Knock> {
 
 fn Dance.listen(edit self) -> List<Knock> {
   claim every knock in result { (old self).accounts_for(knock) }
+  claim identical(result, (old self).landings())
 
   var knocks = List<Knock>()
   for i, sole in contact.all {

@@ -34,6 +34,43 @@ test "plain beats come back as a clatter from both heels and both toes" {
   for sole in contact.all { expect knocks.any(knock => knock.source == :foot(sole)) }
 }
 
+// The claims take a sole's speed from `Doll.approach`. This goes only by where things are.
+test "each landing that an onlooker would see knocks once, as hard as it looked" {
+  var dance = Dance(), before = dance, is_clear = [false; 4], all = List<Knock>()
+  for time in 0..60000 {
+    hold = if time < 40000 { Hold {} } else { Hold { height: -40, lean: -60 } }
+    now = copy dance
+    knocks = dance.tick(hold)
+    for i, sole in contact.all {
+      spot = now.doll.spot(sole)
+      surface = now.plank.surface(spot.x)
+      fall = spot.y - before.doll.spot(sole).y
+      speed = 1000.0 * (fall + before.plank.surface(spot.x) - surface)
+      has_landed = is_clear[i] and spot.y >= surface
+      is_clear[i] = spot.y < surface - if is_clear[i] { 0.0 } else { 3.0 }
+
+      own = knocks.filter(knock => knock.source == :foot(sole))
+      expect own.size <= if has_landed { 1 } else { 0 }
+
+      // A tap changes the plank's speed before it has been seen to move.
+      if not has_landed or time % 400 == 1 { continue }
+      if own.first() is some(knock) {
+        expect knock.x == spot.x and knock.force.is_near(min(speed / 2250.0, 1.0), 0.02)
+      } else {
+        expect speed < 140.0
+      }
+    }
+
+    if time % 400 == 0 { _ = dance.tap(Tap.all[time / 400 % 4]) }
+    all += knocks
+    before = now
+  }
+
+  // The run has the knocks that are easiest to lose: faint ones, and two in one millisecond.
+  expect all.any(knock => knock.force < 0.08) and all.any(knock => knock.force > 0.6)
+  expect Set.of(all.map(knock => knock.time)).size < all.size
+}
+
 test "lifted clear of the plank, he makes no sound however hard it's thumped" {
   expect answer_to(Hold { height: each(85, 100), lean: each(-100, 0, 100) }, :thump).is_empty()
 }

@@ -65,6 +65,7 @@ pub fn Plank.spring(edit self, seconds: F64) {
 // however fast, bends it further than one thump can.
 pub fn Plank.tap(edit self, tap: Tap, time: Int) -> Knock {
   claim result.source == :hand(tap) and result.x == tap.x and result.time == time
+  claim result.force == tap.speed / loudest_speed
 
   stored = @bend * radians_per_second
   @speed = max(@speed, max(tap.speed * tap.speed - stored * stored, 0.0).sqrt())
@@ -74,6 +75,20 @@ pub fn Plank.tap(edit self, tap: Tap, time: Int) -> Knock {
 // A heel or a toe at one moment. `speed` is how fast it's closing on the plank.
 pub data Approach { contact: Contact, spot: Point, speed: F64 }
 
+// The knock that's owed for this sole now: one if it has come down on the plank fast enough, from
+// clear above it. It's at that place, and as hard as the landing was fast, up to a limit.
+pub spec fn Plank.landing(self, sole: Approach, was_lifted: Bool, time: Int) -> Knock? {
+  Point { x, y } = sole.spot
+  is_on_plank = clamp_x <= x <= tip_x and y >= @surface(x)
+  if not (was_lifted and is_on_plank and sole.speed >= quietest_speed) { return none }
+  Knock { source: :foot(sole.contact), x, force: min(sole.speed / loudest_speed, 1.0), time }
+}
+
+// A sole counts as lifted from when it's clear of the plank until it next touches.
+pub spec fn Plank.leaves_lifted(self, spot: Point, was_lifted: Bool) -> Bool {
+  not @touches(spot) and (was_lifted or spot.y < @surface(spot.x) - clearance)
+}
+
 // Gives the knock that a heel or a toe makes now, if any. `is_lifted` remembers whether it has been
 // clear of the plank since it last touched.
 pub fn Plank.meet(self, sole: Approach, edit is_lifted: Bool, time: Int) -> Knock? {
@@ -82,6 +97,9 @@ pub fn Plank.meet(self, sole: Approach, edit is_lifted: Bool, time: Int) -> Knoc
   claim if result is some(knock) {
     knock.source == :foot(sole.contact) and knock.x == sole.spot.x and knock.time == time
   }
+
+  claim identical(result, @landing(sole, old is_lifted, time))
+  claim is_lifted == @leaves_lifted(sole.spot, old is_lifted)
 
   // One landing never knocks twice.
   claim if @touches(sole.spot) { not is_lifted }
