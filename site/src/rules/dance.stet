@@ -11,6 +11,9 @@ pub type Dance {
   pub readonly plank: Plank = Plank(),
   pub readonly time: Int = 0,
   is_lifted: [Bool; 4] = [false; 4],
+
+  // Every knock so far. Only proofs keep this, to show that callers pass each one on.
+  pub readonly history: ProofOnly<List<Knock>> = proof_only([]),
 }
 
 pub fn Dance.new() -> Dance { Dance {} }
@@ -36,11 +39,14 @@ spec fn Dance.landing(self, i: Int) -> [Knock] {
 
 pub fn Dance.tap(edit self, tap: Tap) -> Knock {
   claim result.source == :hand(tap) and result.x == tap.x and result.time == @time
+  claim identical(@history, old @history + [result])
 
   // A tap moves only the plank, so it can't hide a landing.
-  claim identical(self, Dance { ..old self, plank: @plank })
+  claim identical(self, Dance { ..old self, plank: @plank, history: @history })
 
-  @plank.tap(tap, @time)
+  knock = @plank.tap(tap, @time)
+  @history = proof_only(@history + [knock])
+  knock
 }
 
 // Moves on by one millisecond, and gives the knocks that his feet made.
@@ -54,6 +60,7 @@ pub fn Dance.tick(edit self, hold: Hold) -> List<Knock> {
   }
 
   claim @time == old @time + 1
+  claim identical(@history, old @history + result)
 
   knocks = @listen()
   for knock in knocks {
@@ -63,6 +70,7 @@ pub fn Dance.tick(edit self, hold: Hold) -> List<Knock> {
   @doll.advance(hold, edit @plank, tick_seconds)
   @plank.spring(tick_seconds)
   @time += 1
+  @history = proof_only(@history + knocks)
   knocks
 }
 

@@ -47,15 +47,29 @@ pub type Show {
 pub fn Show.new() -> Show { Show {} }
 
 pub fn Show.tap(edit self, finger: Tap) -> Events {
+  claim result.knocks.size == 1 and result.knocks[0].source == :hand(finger)
+  claim identical(@dance.history, old @dance.history + result.knocks)
+
   @last_tap = @dance.time
   Events { knocks: [@dance.tap(finger)] }
 }
 
 // A pulse counts from the latest tap, whoever made it, so it falls in behind the player.
 pub fn Show.advance(edit self, hold: Hold, milliseconds: Int, pulse: Pulse? = none) -> Events {
+  // It gives every knock that the dance made meanwhile, once and in order, and no others.
+  claim identical(@dance.history, old @dance.history + result.knocks)
+  claim @dance.time == old @dance.time + max(milliseconds, 0)
+  claim every knock in result.knocks { old @dance.time <= knock.time < @dance.time }
+
   // No hand is heard unless one is keeping the beat.
   claim if pulse is none {
     every knock in result.knocks { knock.source is :foot(_) }
+  }
+
+  claim if pulse is some(steady) {
+    every knock in result.knocks {
+      knock.source is :foot(_) or knock.source == :hand(steady.finger)
+    }
   }
 
   var events = Events {}
@@ -74,6 +88,9 @@ fn Show.is_due(self, pulse: Pulse) -> Bool {
 
 fn Show.tick(edit self, hold: Hold) -> Events {
   claim every knock in result.knocks { (old @dance).accounts_for(knock) }
+  claim identical(result.knocks, (old @dance).landings())
+  claim identical(@dance.history, old @dance.history + result.knocks)
+  claim @dance.time == old @dance.time + 1
 
   knocks = @dance.tick(hold)
   moves = knocks.filter_map(move_of) + @flights()

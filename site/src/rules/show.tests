@@ -58,3 +58,20 @@ test "a pulse keeps exact time, and falls in behind the player's own tap" {
   expect tap_times(show.advance(Hold {}, 1000, pulse: pulse)) == [1400, 1800]
   expect tap_times(show.advance(Hold {}, 1000)).is_empty()
 }
+
+test "however time is cut into frames, a kept beat gives the knocks of a bare dance" (
+  frames: List<u8>,
+) {
+  var show = Show(), heard = List<Knock>()
+  for frame in frames + [250; 8] {
+    heard += show.advance(Hold {}, frame, pulse: Pulse { finger: :rap, tempo: 150 }).knocks
+  }
+
+  var bare = Dance(), made = List<Knock>()
+  for time in 0..frames.sum(frame => Int(frame)) + 2000 {
+    if time % 400 == 0 { made.push(bare.tap(:rap)) }
+    made += bare.tick(Hold {})
+  }
+
+  expect heard == made and made.size > 15
+}
