@@ -8,13 +8,33 @@ pub type Call { pub readonly step: Step, pub readonly moves: List<Move> }
 pub fn Call.end(self) -> Int { @moves[@moves.size - 1].time }
 
 // `unnamed` is the latest few moves that aren't yet part of any step.
-pub type Caller { unnamed: List<Move> = [] }
+pub type Caller {
+  unnamed: List<Move> = [],
+
+  // Every move and every call so far, which only proofs keep.
+  pub readonly moves: ProofOnly<List<Move>> = proof_only([]),
+  pub readonly calls: ProofOnly<List<Call>> = proof_only([]),
+}
   claim @unnamed.size < longest_pattern
+  claim ends_in(@moves, @unnamed)
+  claim every call in @calls { is_run_of(@moves, call.moves) }
+
+// The run's moves are found among `moves`, one straight after another.
+pub spec fn is_run_of(moves: [Move], run: [Move]) -> Bool {
+  any end in 0..moves.size + 1 { ends_in(moves[..end], run) }
+}
+
+spec fn ends_in(moves: [Move], run: [Move]) -> Bool {
+  run.size <= moves.size and moves[moves.size - run.size..] == run
+}
 
 pub fn Caller.new() -> Caller { Caller {} }
 
 pub fn Caller.hear(edit self, move: Move) -> Call? {
   spec heard = old @unnamed + [move]
+
+  claim @moves == old @moves + [move]
+  claim if result is some(call) { @calls == old @calls + [call] } else { @calls == old @calls }
 
   // A step is made of the very latest moves, and no move counts toward two steps.
   claim if result is some(call) {
@@ -37,6 +57,8 @@ pub fn Caller.hear(edit self, move: Move) -> Call? {
   moves = @unnamed + [move]
   call = ending(moves)
   @unnamed = if call is none { moves[max(moves.size + 1 - longest_pattern, 0)..] } else { [] }
+  @moves = proof_only(@moves + [move])
+  @calls = proof_only(if call is some(made) { @calls + [made] } else { @calls })
   call
 }
 

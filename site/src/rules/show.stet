@@ -1,6 +1,6 @@
 // The whole performance: the dance, and the caller who watches it.
-import ./caller { Call, Caller }
-import ./contact { Tap }
+import ./caller { Call, Caller, is_run_of }
+import ./contact { Contact, Tap }
 import ./dance { Dance }
 import ./hold { Hold }
 import ./plank { Knock }
@@ -43,11 +43,30 @@ pub type Show {
   is_flying: [Bool; 2] = [false; 2],
   pub readonly last_tap: Int? = none,
 }
+  // The contacts that the caller has heard are the knocks of his feet: all of them, in order.
+  claim contacts(@caller.moves) == footfalls(@dance.history)
+  claim is_in_order(@caller.moves)
+  claim every move in @caller.moves { move.time <= @dance.time }
+
+spec fn contacts(moves: [Move]) -> [Move] { moves.filter(move => move.motion is :heel | :toe) }
+
+spec fn footfalls(knocks: [Knock]) -> [Move] {
+  knocks.flat_map(knock => match knock.source {
+    :hand(_) => []
+    :foot(Contact { side, part: :heel }) => [Move { side, motion: :heel, time: knock.time }]
+    :foot(Contact { side, part: :toe }) => [Move { side, motion: :toe, time: knock.time }]
+  })
+}
+
+spec fn is_in_order(moves: [Move]) -> Bool {
+  every i in 1..moves.size { moves[i - 1].time <= moves[i].time }
+}
 
 pub fn Show.new() -> Show { Show {} }
 
 pub fn Show.tap(edit self, finger: Tap) -> Events {
   claim result.knocks.size == 1 and result.knocks[0].source == :hand(finger)
+  claim result.moves.is_empty() and result.calls.is_empty() and identical(@caller, old @caller)
   claim identical(@dance.history, old @dance.history + result.knocks)
 
   @last_tap = @dance.time
@@ -60,6 +79,11 @@ pub fn Show.advance(edit self, hold: Hold, milliseconds: Int, pulse: Pulse? = no
   claim identical(@dance.history, old @dance.history + result.knocks)
   claim @dance.time == old @dance.time + max(milliseconds, 0)
   claim every knock in result.knocks { old @dance.time <= knock.time < @dance.time }
+
+  // It gives just what the caller heard and called, and each step is an unbroken run of his moves.
+  claim @caller.moves == old @caller.moves + result.moves
+  claim @caller.calls == old @caller.calls + result.calls
+  claim every call in result.calls { is_run_of(@caller.moves, call.moves) }
 
   // No hand is heard unless one is keeping the beat.
   claim if pulse is none {
@@ -91,15 +115,32 @@ fn Show.tick(edit self, hold: Hold) -> Events {
   claim identical(result.knocks, (old @dance).landings())
   claim identical(@dance.history, old @dance.history + result.knocks)
   claim @dance.time == old @dance.time + 1
+  claim @caller.moves == old @caller.moves + result.moves
+  claim @caller.calls == old @caller.calls + result.calls
 
   knocks = @dance.tick(hold)
-  moves = knocks.filter_map(move_of) + @flights()
+
+  // The knocks are from the start of this millisecond, and the flights from its end.
+  moves = moves_of(knocks) + flights(@dance, edit @is_flying)
+  Events { knocks, moves, calls: tell(edit @caller, moves) }
+}
+
+fn tell(edit listener: Caller, moves: [Move]) -> List<Call> {
+  claim listener.moves == old listener.moves + moves
+  claim listener.calls == old listener.calls + result
+
   var calls = List<Call>()
   for move in moves {
-    if @caller.hear(move) is some(call) { calls.push(call) }
+    if listener.hear(move) is some(call) { calls.push(call) }
   }
 
-  Events { knocks, moves, calls }
+  calls
+}
+
+fn moves_of(knocks: [Knock]) -> List<Move> {
+  claim result == footfalls(knocks) and contacts(result) == result
+
+  knocks.filter_map(move_of)
 }
 
 fn move_of(knock: Knock) -> Move? {
@@ -107,11 +148,13 @@ fn move_of(knock: Knock) -> Move? {
   Move { side: sole.side, motion: if sole.part == :heel { :heel } else { :toe }, time: knock.time }
 }
 
-fn Show.flights(edit self) -> List<Move> {
+fn flights(now: Dance, edit is_flying: [Bool; 2]) -> List<Move> {
+  claim contacts(result) == [] and every move in result { move.time == now.time }
+
   var moves = List<Move>()
   for side in Side.all {
-    motion = takeoff(@dance.doll.leg(side), edit @is_flying[Int(side)]) else continue
-    moves.push(Move { side, motion, time: @dance.time })
+    motion = takeoff(now.doll.leg(side), edit is_flying[Int(side)]) else continue
+    moves.push(Move { side, motion, time: now.time })
   }
 
   moves

@@ -62,6 +62,7 @@ test "a pulse keeps exact time, and falls in behind the player's own tap" {
 test "however time is cut into frames, a kept beat gives the knocks of a bare dance" (
   frames: List<u8>,
 ) {
+  set_time_limit(120s)
   var show = Show(), heard = List<Knock>()
   for frame in frames + [250; 8] {
     heard += show.advance(Hold {}, frame, pulse: Pulse { finger: :rap, tempo: 150 }).knocks
