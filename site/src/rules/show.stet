@@ -58,6 +58,14 @@ spec fn footfalls(knocks: [Knock]) -> [Move] {
   })
 }
 
+// The flight that's owed for this leg now: one if it has only just swung high and wide.
+spec fn flight(now: Dance, side: Side, was_flying: Bool) -> [Move] {
+  leg = now.doll.leg(side)
+  ankle = leg.tip.pin - leg.upper.pin
+  if was_flying or ankle.y > flying_drop or ankle.x.abs() < flying_reach { return [] }
+  [Move { side, motion: if ankle.x > 0.0 { :fly_front } else { :fly_back }, time: now.time }]
+}
+
 spec fn is_in_order(moves: [Move]) -> Bool {
   every i in 1..moves.size { moves[i - 1].time <= moves[i].time }
 }
@@ -115,6 +123,10 @@ fn Show.tick(edit self, hold: Hold) -> Events {
   claim identical(result.knocks, (old @dance).landings())
   claim identical(@dance.history, old @dance.history + result.knocks)
   claim @dance.time == old @dance.time + 1
+  claim result.moves
+    == footfalls(result.knocks)
+      + flight(@dance, :left, old @is_flying[0])
+      + flight(@dance, :right, old @is_flying[1])
   claim @caller.moves == old @caller.moves + result.moves
   claim @caller.calls == old @caller.calls + result.calls
 
@@ -150,6 +162,7 @@ fn move_of(knock: Knock) -> Move? {
 
 fn flights(now: Dance, edit is_flying: [Bool; 2]) -> List<Move> {
   claim contacts(result) == [] and every move in result { move.time == now.time }
+  claim result == flight(now, :left, old is_flying[0]) + flight(now, :right, old is_flying[1])
 
   var moves = List<Move>()
   for side in Side.all {

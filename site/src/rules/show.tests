@@ -46,6 +46,23 @@ test "a plain, hard beat brings out shuffles, rolls and kicks, each an unbroken 
   }
 }
 
+test "when a kick is named, that very foot is well off the plank, on the side that the name says" {
+  var show = Show(), kicks = Set<(Side, Bool)>()
+  for time in 0..60000 {
+    hold = Hold { height: -50, lean: if time < 30000 { -90 } else { 100 } }
+    for call in show.advance(hold, 1, pulse: Pulse { finger: :thump, tempo: 200 }).calls {
+      if call.step.family != :kick { continue }
+      side = call.moves[0].side
+      ankle = show.dance.doll.hips + show.dance.doll.leg(side).tip.pin
+      is_behind = ankle.x < show.dance.doll.hips.x
+      expect ankle.y < plank.rest_y - 60.0 and is_behind == (call.step == :mule_kick)
+      kicks.add((side, is_behind))
+    }
+  }
+
+  expect kicks.size == 4
+}
+
 fn tap_times(events: Events) -> List<Int> {
   events.knocks.filter(knock => knock.source is :hand(_)).map(knock => knock.time)
 }
