@@ -1,10 +1,12 @@
 import widgets/tooltips
+import ./band
 import ./book { Book }
 import ./controls
 import ./keys
 import ./notation
 import ./performance
 import ./prompt { Prompt }
+import ./rules/dance { Dance }
 import ./speaker { Speaker }
 import ./stage { Stage }
 import ./web_audio { WebAudio }
@@ -13,6 +15,12 @@ with Speaker = WebAudio {}
 
 // Nothing on the page can sound a knock that the plank didn't make.
 claim never uses Speaker.knock except [speaker.sound]
+
+// The show and the speaker are reached only through the functions whose claims join the two.
+claim never uses speaker.sound except [band.play]
+claim never uses band.play except [performance.tap_aloud, performance.advance_aloud]
+claim never uses Dance.tap except [performance.tap_aloud, performance.advance_aloud]
+claim never uses Dance.tick except [performance.advance_aloud]
 
 view Page() {
   <main class="dark" on.keydown={keys.press(event)} on.pointerup={Speaker.wake()}>

@@ -1,5 +1,6 @@
 // Decides what's heard: the knocks, and the tune that follows the taps.
 import ./rules/plank { Knock }
+import ./rules/timbre { Blow }
 import ./rules/tune { Accompanist }
 import ./speaker { Speaker }
 
@@ -13,8 +14,20 @@ pub fn set_tune(is_on: Bool) { @has_tune = is_on }
 
 pub fn from_the_top() { @accompanist = Accompanist() }
 
+// The speaker got just these knocks, once each and in order, with their own place, force and
+// moment.
+pub spec fn has_played(knocks: [Knock], start: Int) -> Bool {
+  Speaker.knock.calls.size == knocks.size and every i in 0..knocks.size {
+    (sent, knock) = (Speaker.knock.calls[i].args, knocks[i])
+    sent.blow == Blow { source: knock.source, x: knock.x, force: knock.force }
+      and sent.delay == knock.time - start
+  }
+}
+
 // A frame's knocks are each delayed by how long after its `start` they fell, to keep their rhythm.
 pub fn play(knocks: [Knock], start: Int) {
+  claim if old @has_sound { has_played(knocks, start) } else { Speaker.knock never called }
+
   if not @has_sound { return }
   for knock in knocks {
     delay = knock.time - start

@@ -3,6 +3,7 @@ import ./band
 import ./progress
 import ./rules/caller { Call }
 import ./rules/contact { Tap }
+import ./rules/dance { Dance }
 import ./rules/hold { Hold }
 import ./rules/lessons { Demonstration, Number }
 import ./rules/show { Events, Pulse, Show, Tempo }
@@ -37,7 +38,7 @@ var is_players_turn = true
 pub fn tap(finger: Tap) {
   take_over()
   @pulse.finger = finger
-  take_in(@show.tap(finger), @show.dance.time)
+  take_in(tap_aloud(edit @show, finger))
 }
 
 pub fn set_keeps_beat(is_on: Bool) {
@@ -82,10 +83,9 @@ task animate {
 }
 
 fn advance(milliseconds: Int) {
-  start = @show.dance.time
   follow_demonstration()
   steady = if @keeps_beat or @demonstration is not none { some(@pulse) } else { none }
-  take_in(@show.advance(@hold, milliseconds, pulse: steady), start)
+  take_in(advance_aloud(edit @show, @hold, milliseconds, steady))
 }
 
 fn follow_demonstration() {
@@ -97,9 +97,31 @@ fn follow_demonstration() {
   }
 }
 
-// `start` is when the stretch of time that these events fell in began.
-fn take_in(events: Events, start: Int) {
+// The speaker got just the knocks that were made between these two moments of the dance.
+spec fn is_all_heard(earlier: Dance, later: Dance) -> Bool {
+  earlier.history.size <= later.history.size
+    and band.has_played(later.history[earlier.history.size..], earlier.time)
+}
+
+// app.stet claims that this and `advance_aloud` are the only ways to make a knock or to play one.
+fn tap_aloud(edit act: Show, finger: Tap) -> Events {
+  claim if old band.has_sound { is_all_heard(old act.dance, act.dance) }
+
+  events = act.tap(finger)
+  band.play(events.knocks, act.dance.time)
+  events
+}
+
+fn advance_aloud(edit act: Show, held: Hold, milliseconds: Int, steady: Pulse?) -> Events {
+  claim if old band.has_sound { is_all_heard(old act.dance, act.dance) }
+
+  start = act.dance.time
+  events = act.advance(held, milliseconds, pulse: steady)
   band.play(events.knocks, start)
+  events
+}
+
+fn take_in(events: Events) {
   for call in events.calls { acknowledge(call) }
   @transcript.record(events)
   @recent.add(events)

@@ -13,5 +13,13 @@ pub port Speaker {
 
 // Only the plank can make a Knock, and app.stet claims that this is the only way to sound one.
 pub fn sound(knock: Knock, delay: Int) {
+  claim Speaker.knock.calls.size == 1
+  claim before Speaker.knock(blow, wait) {
+    blow.source == knock.source
+      and blow.x == knock.x
+      and blow.force == knock.force
+      and wait == delay
+  }
+
   Speaker.knock(Blow { source: knock.source, x: knock.x, force: knock.force }, delay)
 }
