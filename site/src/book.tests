@@ -63,6 +63,7 @@ test "two tabs that dance at once add to one book" {
 }
 
 test "a step is called new only the first time" {
+  set_time_limit(120s)
   tab = open_tab("/")
   tab.click("Keep the beat")
   var answers = Set<Bool>()

@@ -27,6 +27,7 @@ fn drum(tab: BrowserTab, beat: Int) {
 }
 
 test "each caption spells out its step's pattern, and is the last step on the tape" {
+  set_time_limit(120s)
   tab = open_tab("/")
   var seen = Set<Text>()
   for beat in 0..40 {

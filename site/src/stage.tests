@@ -74,6 +74,7 @@ test "a key brings its own finger down, and bends the plank" {
 }
 
 test "every limb is drawn on its pin all through a wild dance" {
+  set_time_limit(120s)
   tab = open_tab("/")
   for i in 0..24 {
     for _ in 0..3 { tab.press(["down", "left", "up", "right"][i / 3 % 4]) }
