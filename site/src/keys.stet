@@ -1,6 +1,7 @@
 // What the keyboard does.
 import ./performance
 import ./rules/contact { Tap }
+import ./speaker { Speaker }
 
 const nudge = 10
 
@@ -26,10 +27,10 @@ pub fn keep_arrows(event: KeyEvent) {
 pub fn press(event: KeyEvent) {
   if event.ctrl or event.meta or event.alt { return }
   match event.key {
-    "ArrowUp" => performance.set_hold(performance.hold.nudged(nudge, 0))
-    "ArrowDown" => performance.set_hold(performance.hold.nudged(-nudge, 0))
-    "ArrowLeft" => performance.set_hold(performance.hold.nudged(0, -nudge))
-    "ArrowRight" => performance.set_hold(performance.hold.nudged(0, nudge))
+    "ArrowUp" => move_stick(nudge, 0)
+    "ArrowDown" => move_stick(-nudge, 0)
+    "ArrowLeft" => move_stick(0, -nudge)
+    "ArrowRight" => move_stick(0, nudge)
     else => {
       // On a keyboard without Latin letters, the keys in the same places work.
       finger =
@@ -39,4 +40,10 @@ pub fn press(event: KeyEvent) {
   }
 
   event.prevent_default()
+}
+
+// This can set him down on the plank before anyone has tapped it, and that has to be heard too.
+fn move_stick(up: Int, forward: Int) {
+  Speaker.wake()
+  performance.set_hold(performance.hold.nudged(up, forward))
 }
