@@ -1,0 +1,72 @@
+#!/usr/bin/env python3
+"""Records a dance from the built page, and compares each knock with the landing that was drawn."""
+import itertools
+import sys
+
+sys.dont_write_bytecode = True
+from support.chromium import open_page
+
+with open_page("frames.js", "studio.js") as tab:
+    tab.run("untilDrawn()")
+    tab.run("flipSwitch('Tune')")
+    seen = []
+    for key in "asdf" * 5:
+        tab.press(key)
+        seen.append({"source": "hand", "delay": 0})
+        for _ in range(10):
+            seen += tab.run("landingsInFrame(40)")
+    heard = tab.run("recording()")
+
+assert len(heard) == len(seen), f"{len(seen)} taps and landings made {len(heard)} sounds"
+knocks = [sight | sound for sight, sound in zip(seen, heard)]
+taps = [knock for knock in knocks if knock["source"] == "hand"]
+landings = [knock for knock in knocks if knock["source"] != "hand"]
+
+for knock in knocks:
+    assert 0.02 < knock["peak"] <= 1, f"a knock is inaudible, or clips: {knock}"
+
+# The limiter holds back every sound by a few milliseconds.
+latency = taps[0]["onset"]
+assert latency < 10, f"a tap is heard {latency} ms late"
+for knock in knocks:
+    assert abs(knock["onset"] - latency - knock["delay"]) < 1, f"a knock is out of time: {knock}"
+
+for lighter, harder in itertools.pairwise(taps[:4]):
+    assert harder["energy"] > lighter["energy"], f"a harder tap is no louder: {lighter}, {harder}"
+
+
+def expect_of_pairs(rule, applies, holds):
+    """Checks a rule on every two landings of the same heel or toe that it applies to."""
+    pairs = [
+        (a, b)
+        for a, b in itertools.permutations(landings, 2)
+        if a["source"] == b["source"] and applies(a, b)
+    ]
+    assert len({a["source"] for a, _ in pairs}) == 4, f"not tried on each heel and toe: {rule}"
+    for a, b in pairs:
+        assert holds(a, b), f"it's false that {rule}: {a}, {b}"
+
+
+expect_of_pairs(
+    "a harder landing is louder and brighter",
+    lambda a, b: a["force"] > b["force"] + 0.15 and abs(a["x"] - b["x"]) < 15,
+    lambda a, b: a["energy"] > 1.1 * b["energy"] and a["highness"] > 1.02 * b["highness"],
+)
+expect_of_pairs(
+    "a landing nearer the tip is deeper",
+    lambda a, b: a["x"] > b["x"] + 40 and abs(a["force"] - b["force"]) < 0.03,
+    lambda a, b: a["highness"] < 0.98 * b["highness"],
+)
+expect_of_pairs(
+    "a landing further right is heard further right",
+    lambda a, b: a["x"] > b["x"] + 40,
+    lambda a, b: a["rightward"] > 1.05 * b["rightward"],
+)
+
+with open_page("frames.js", "studio.js") as tab:
+    tab.run("untilDrawn()")
+    tab.press("a")
+    with_tune = tab.run("recording()")
+
+assert len(with_tune) == 1, "the tune adds a knock of its own"
+assert with_tune[0]["energy"] > 1.05 * taps[0]["energy"], "the tune is inaudible"
