@@ -44,11 +44,21 @@ pub spec fn Chain.is_jointed(self, peg: Point, length: F64) -> Bool {
     and ends_at(@lower, length, @tip.pin)
 }
 
+// However the body leans, the peg is this far across it and this far up it.
+spec fn is_pegged(peg: Point, body: Direction, across: F64, up: F64) -> Bool {
+  (peg.x * body.y - peg.y * body.x - across).abs() <= 1e-6
+    and (peg.x * body.x + peg.y * body.y + up).abs() <= 1e-6
+}
+
 pub fn hip(body: Direction, side: Side) -> Point {
+  claim is_pegged(result, body, side.offset * hip_spread, 0.0)
+
   body.carry(point(side.offset * hip_spread, 0.0))
 }
 
 pub fn shoulder(body: Direction, side: Side) -> Point {
+  claim is_pegged(result, body, side.offset * shoulder_spread, shoulder_height)
+
   body.carry(point(side.offset * shoulder_spread, -shoulder_height))
 }
 
