@@ -71,6 +71,17 @@ test "each landing that an onlooker would see knocks once, as hard as it looked"
   expect Set.of(all.map(knock => knock.time)).size < all.size
 }
 
+test "a foot that lands just as the plank is tapped still knocks, and as hard" {
+  var dance = Dance(), untapped = Dance(), knocks = List<Knock>()
+  while knocks.is_empty() {
+    dance = copy untapped
+    knocks = untapped.tick(Hold {})
+  }
+
+  _ = dance.tap(Tap.all[each(0..4)])
+  expect dance.tick(Hold {}) == knocks
+}
+
 test "lifted clear of the plank, he makes no sound however hard it's thumped" {
   expect answer_to(Hold { height: each(85, 100), lean: each(-100, 0, 100) }, :thump).is_empty()
 }
