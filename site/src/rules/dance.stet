@@ -40,9 +40,10 @@ spec fn Dance.landing(self, i: Int) -> [Knock] {
 pub fn Dance.tap(edit self, tap: Tap) -> Knock {
   claim result.source == :hand(tap) and result.x == tap.x and result.time == @time
   claim identical(@history, old @history + [result])
-
-  // A tap moves only the plank, so it can't hide a landing.
   claim identical(self, Dance { ..old self, plank: @plank, history: @history })
+
+  // A foot that has just landed knocks the same, whether or not a tap comes with it.
+  claim identical(@landings(), (old self).landings())
 
   knock = @plank.tap(tap, @time)
   @history = proof_only(@history + [knock])

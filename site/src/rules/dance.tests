@@ -51,9 +51,7 @@ test "each landing that an onlooker would see knocks once, as hard as it looked"
 
       own = knocks.filter(knock => knock.source == :foot(sole))
       expect own.size <= if has_landed { 1 } else { 0 }
-
-      // A tap changes the plank's speed before it has been seen to move.
-      if not has_landed or time % 400 == 1 { continue }
+      if not has_landed { continue }
       if own.first() is some(knock) {
         expect knock.x == spot.x and knock.force.is_near(min(speed / 2250.0, 1.0), 0.02)
       } else {
