@@ -2,7 +2,7 @@
 import ./contact { Tap }
 import ./doll { Doll }
 import ./hold { Hold }
-import ./plank { Knock, Plank }
+import ./plank { Approach, Knock, Plank }
 
 const tick_seconds = 0.001
 
@@ -11,6 +11,9 @@ pub type Dance {
   pub readonly plank: Plank = Plank(),
   pub readonly time: Int = 0,
   is_lifted: [Bool; 4] = [false; 4],
+
+  // How far above the plank each sole was a millisecond ago.
+  last_gaps: [F64; 4] = [0.0; 4],
 
   // Every knock so far. Only proofs keep this, to show that callers pass each one on.
   pub readonly history: ProofOnly<List<Knock>> = proof_only([]),
@@ -33,8 +36,17 @@ pub spec fn Dance.landings(self) -> [Knock] {
 spec fn Dance.landing(self, i: Int) -> [Knock] {
   require 0 <= i < contact.all.size
 
-  sole = @doll.approach(contact.all[i], @plank)
-  if @plank.landing(sole, @is_lifted[i], @time) is some(knock) { [knock] } else { [] }
+  if @plank.landing(@approach(i), @is_lifted[i], @time) is some(knock) { [knock] } else { [] }
+}
+
+// This goes by how far the sole has just closed on the plank, since a tap may already have changed
+// the plank's speed.
+fn Dance.approach(self, i: Int) -> Approach {
+  proved require 0 <= i < contact.all.size
+
+  spot = @doll.spot(contact.all[i])
+  speed = (@last_gaps[i] - @plank.gap_below(spot)) / tick_seconds
+  Approach { contact: contact.all[i], spot, speed }
 }
 
 pub fn Dance.tap(edit self, tap: Tap) -> Knock {
@@ -60,6 +72,11 @@ pub fn Dance.tick(edit self, hold: Hold) -> List<Knock> {
     @is_lifted[i] == old @plank.leaves_lifted(@doll.spot(contact.all[i]), @is_lifted[i])
   }
 
+  // The next landing's speed is measured from where the sole really was.
+  claim every i in 0..contact.all.size {
+    identical(@last_gaps[i], old @plank.gap_below(@doll.spot(contact.all[i])))
+  }
+
   claim @time == old @time + 1
   claim identical(@history, old @history + result)
 
@@ -80,9 +97,10 @@ fn Dance.listen(edit self) -> List<Knock> {
   claim identical(result, (old self).landings())
 
   var knocks = List<Knock>()
-  for i, sole in contact.all {
-    approach = @doll.approach(sole, @plank)
-    if @plank.meet(approach, edit @is_lifted[i], @time) is some(knock) { knocks.push(knock) }
+  for i in 0..contact.all.size {
+    sole = @approach(i)
+    if @plank.meet(sole, edit @is_lifted[i], @time) is some(knock) { knocks.push(knock) }
+    @last_gaps[i] = @plank.gap_below(sole.spot)
   }
 
   knocks

@@ -34,7 +34,7 @@ test "plain beats come back as a clatter from both heels and both toes" {
   for sole in contact.all { expect knocks.any(knock => knock.source == :foot(sole)) }
 }
 
-// The claims take a sole's speed from `Doll.approach`. This goes only by where things are.
+// The claims take a sole's speed from `Dance.approach`. This works it out from where things are.
 test "each landing that an onlooker would see knocks once, as hard as it looked" {
   var dance = Dance(), before = dance, is_clear = [false; 4], all = List<Knock>()
   for time in 0..60000 {
@@ -44,8 +44,8 @@ test "each landing that an onlooker would see knocks once, as hard as it looked"
     for i, sole in contact.all {
       spot = now.doll.spot(sole)
       surface = now.plank.surface(spot.x)
-      fall = spot.y - before.doll.spot(sole).y
-      speed = 1000.0 * (fall + before.plank.surface(spot.x) - surface)
+      was_at = before.doll.spot(sole)
+      speed = 1000.0 * (spot.y - was_at.y + before.plank.surface(was_at.x) - surface)
       has_landed = is_clear[i] and spot.y >= surface
       is_clear[i] = spot.y < surface - if is_clear[i] { 0.0 } else { 3.0 }
 
@@ -53,7 +53,7 @@ test "each landing that an onlooker would see knocks once, as hard as it looked"
       expect own.size <= if has_landed { 1 } else { 0 }
       if not has_landed { continue }
       if own.first() is some(knock) {
-        expect knock.x == spot.x and knock.force.is_near(min(speed / 2250.0, 1.0), 0.02)
+        expect knock.x == spot.x and knock.force.is_near(min(speed / 2250.0, 1.0), 1e-9)
       } else {
         expect speed < 140.0
       }

@@ -5,7 +5,7 @@ import ./contact { Contact }
 import ./geometry { Direction, Point, down, point }
 import ./hold { Hold, limb_lean }
 import ./limb { Limb }
-import ./plank { Approach, Plank, give }
+import ./plank { Plank, give }
 import ./skeleton { Chain, Pose, Side, arm_piece, hip, leg_piece, shoulder, sole_depth }
 
 const gravity = 5000.0
@@ -65,13 +65,6 @@ pub fn Doll.spot(self, contact: Contact) -> Point {
   @hips + @leg(contact.side).tip.at(on_foot(contact))
 }
 
-pub fn Doll.approach(self, contact: Contact, board: Plank) -> Approach {
-  spot = @spot(contact)
-  leg = @legs[Int(contact.side)]
-  (_, downward) = leg.levers(on_foot(contact))
-  Approach { contact, spot, speed: @velocity.y + leg.speed(downward) - board.speed_at(spot.x) }
-}
-
 // A knock runs up through his body and shakes the arm on that side.
 pub fn Doll.jolt(edit self, side: Side, force: F64) { @arms[Int(side)].hurry(arm_jolt * force) }
 
@@ -108,14 +101,15 @@ fn Doll.meet_plank(edit self, edit board: Plank) {
 
 // Pushes a sole and the plank apart. The leg, the body and the plank each take a share of the blow.
 fn Doll.rebound(edit self, sole: Contact, edit board: Plank) {
-  Approach { spot, speed, .. } = @approach(sole, board)
+  spot = @spot(sole)
+  edit leg = @legs[Int(sole.side)]
+  (_, downward) = leg.levers(on_foot(sole))
+  speed = @velocity.y + leg.speed(downward) - board.speed_at(spot.x)
   bounce = if speed > slowest_bounce { sole_bounce } else { 0.0 }
   easing = min((spot.y - board.surface(spot.x)) * plank_firmness, fastest_easing)
   change = speed * (1.0 + bounce) + easing
   if change <= 0.0 { return }
 
-  edit leg = @legs[Int(sole.side)]
-  (_, downward) = leg.levers(on_foot(sole))
   impulse = change / (leg.give(downward) + give(spot.x) + 1.0 / body_mass)
   leg.push(downward, -impulse)
   @velocity.y -= impulse / body_mass

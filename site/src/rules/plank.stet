@@ -45,6 +45,8 @@ fn share(x: F64) -> F64 {
 
 pub fn Plank.surface(self, x: F64) -> F64 { rest_y + @bend * share(x) }
 
+pub fn Plank.gap_below(self, spot: Point) -> F64 { @surface(spot.x) - spot.y }
+
 pub fn Plank.speed_at(self, x: F64) -> F64 { @speed * share(x) }
 
 pub fn Plank.touches(self, spot: Point) -> Bool {
@@ -72,7 +74,7 @@ pub fn Plank.tap(edit self, tap: Tap, time: Int) -> Knock {
   Knock { source: :hand(tap), x: tap.x, force: force_of(tap.speed), time }
 }
 
-// A heel or a toe at one moment. `speed` is how fast it's closing on the plank.
+// A heel or a toe at one moment. `speed` is how fast it has been closing on the plank.
 pub data Approach { contact: Contact, spot: Point, speed: F64 }
 
 // The knock that's owed for this sole now: one if it has come down on the plank fast enough, from
