@@ -46,6 +46,38 @@ test "a plain, hard beat brings out shuffles, rolls and kicks, each an unbroken 
   }
 }
 
+// The steps that are named in twenty seconds, and the landings that an onlooker sees meanwhile. The
+// onlooker goes only by where things are, and not by the knocks.
+fn watched(hold: Hold, pulse: Pulse) -> (List<Call>, List<Move>) {
+  var show = Show(), is_clear = [false; 4], calls = List<Call>(), seen = List<Move>()
+  for time in 0..20000 {
+    for i, sole in contact.all {
+      spot = show.dance.doll.spot(sole)
+      gap = show.dance.plank.surface(spot.x) - spot.y
+      motion: Motion = if sole.part == :heel { :heel } else { :toe }
+      if is_clear[i] and gap <= 0.0 { seen.push(Move { side: sole.side, motion, time }) }
+      is_clear[i] = gap > if is_clear[i] { 0.0 } else { 3.0 }
+    }
+
+    calls += show.advance(hold, 1, pulse: pulse).calls
+  }
+
+  (calls, seen)
+}
+
+fn expect_steps_as_seen(hold: Hold, pulse: Pulse) {
+  (calls, seen) = watched(hold, pulse)
+  for call in calls {
+    named = call.moves.filter(move => move.motion.is_contact)
+    start = seen.find(named[0]) else panic("nobody saw that landing")
+    expect seen[start..start + named.size] == named
+  }
+}
+
+test "no step is named across a gentle landing that isn't in its pattern" {
+  expect_steps_as_seen(Hold { height: 35, lean: 50 }, Pulse { finger: :tick, tempo: 160 })
+}
+
 test "when a kick is named, that very foot is well off the plank, on the side that the name says" {
   var show = Show(), kicks = Set<(Side, Bool)>()
   for time in 0..60000 {
