@@ -94,8 +94,8 @@ pub spec fn Plank.leaves_lifted(self, spot: Point, was_lifted: Bool) -> Bool {
 // Gives the knock that a heel or a toe makes now, if any. `is_lifted` remembers whether it has been
 // clear of the plank since it last touched.
 pub fn Plank.meet(self, sole: Approach, edit is_lifted: Bool, time: Int) -> Knock? {
-  claim (result is not none)
-    == (old is_lifted and @touches(sole.spot) and sole.speed >= quietest_speed)
+  // No landing is silent, whatever its speed.
+  claim (result is not none) == (old is_lifted and @touches(sole.spot))
   claim if result is some(knock) {
     knock.source == :foot(sole.contact) and knock.x == sole.spot.x and knock.time == time
   }
