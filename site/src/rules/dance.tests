@@ -50,12 +50,9 @@ test "each landing that an onlooker would see knocks once, as hard as it looked"
       is_clear[i] = spot.y < surface - if is_clear[i] { 0.0 } else { 3.0 }
 
       own = knocks.filter(knock => knock.source == :foot(sole))
-      expect own.size <= if has_landed { 1 } else { 0 }
-      if not has_landed { continue }
-      if own.first() is some(knock) {
-        expect knock.x == spot.x and knock.force.is_near(min(speed / 2250.0, 1.0), 1e-9)
-      } else {
-        expect speed < 140.0
+      expect own.size == if has_landed { 1 } else { 0 }
+      for knock in own {
+        expect knock.x == spot.x and knock.force.is_near(speed.clamp(130.0, 2250.0) / 2250.0, 1e-9)
       }
     }
 

@@ -14,6 +14,8 @@ const mass = 25.0
 
 // A sole has to lift this far before it can knock again, which keeps a resting foot quiet.
 const clearance = 3.0
+
+// A landing that's slower or faster than these sounds the same as one at that speed.
 const quietest_speed = 130.0
 const loudest_speed = 2250.0
 
@@ -77,13 +79,14 @@ pub fn Plank.tap(edit self, tap: Tap, time: Int) -> Knock {
 // A heel or a toe at one moment. `speed` is how fast it has been closing on the plank.
 pub data Approach { contact: Contact, spot: Point, speed: F64 }
 
-// The knock that's owed for this sole now: one if it has come down on the plank fast enough, from
-// clear above it. It's at that place, and as hard as the landing was fast, up to a limit.
+// The knock that's owed for this sole now: one if it has come down on the plank from clear above
+// it. It's at that place, and as hard as the landing was fast, within limits.
 pub spec fn Plank.landing(self, sole: Approach, was_lifted: Bool, time: Int) -> Knock? {
   Point { x, y } = sole.spot
   is_on_plank = clamp_x <= x <= tip_x and y >= @surface(x)
-  if not (was_lifted and is_on_plank and sole.speed >= quietest_speed) { return none }
-  Knock { source: :foot(sole.contact), x, force: min(sole.speed / loudest_speed, 1.0), time }
+  if not (was_lifted and is_on_plank) { return none }
+  speed = if sole.speed > quietest_speed { sole.speed } else { quietest_speed }
+  Knock { source: :foot(sole.contact), x, force: min(speed / loudest_speed, 1.0), time }
 }
 
 // A sole counts as lifted from when it's clear of the plank until it next touches.
@@ -112,8 +115,14 @@ pub fn Plank.meet(self, sole: Approach, edit is_lifted: Bool, time: Int) -> Knoc
   }
 
   has_landed = replace(edit is_lifted, false)
-  if not (has_landed and sole.speed >= quietest_speed) { return none }
+  if not has_landed { return none }
   Knock { source: :foot(sole.contact), x: sole.spot.x, force: force_of(sole.speed), time }
 }
 
-fn force_of(speed: F64) -> F64 { min(speed / loudest_speed, 1.0) }
+fn force_of(speed: F64) -> F64 {
+  if speed > quietest_speed {
+    min(speed / loudest_speed, 1.0)
+  } else {
+    quietest_speed / loudest_speed
+  }
+}

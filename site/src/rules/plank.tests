@@ -57,8 +57,13 @@ test "a landing knocks once, and not again until the sole has lifted clear" {
   expect plank.meet(left_heel(600.0, 520.0, 9000.0), edit is_lifted, 5)?.force == 1.0
 }
 
-test "a sole that settles gently, or comes down past the tip, makes no knock" {
+test "a sole that settles gently makes the faintest knock" {
   var is_lifted = true
-  sole = each(left_heel(600.0, 521.0, 20.0), left_heel(911.0, 521.0, 900.0))
-  expect Plank().meet(sole, edit is_lifted, 0) is none
+  knock = Plank().meet(left_heel(600.0, 521.0, each(0.0, 20.0, 130.0)), edit is_lifted, 0)
+  expect knock?.force == 130.0 / 2250.0
+}
+
+test "a sole that comes down past the tip makes no knock" {
+  var is_lifted = true
+  expect Plank().meet(left_heel(911.0, 521.0, 900.0), edit is_lifted, 0) is none
 }
