@@ -49,20 +49,26 @@ test "a plain, hard beat brings out shuffles, rolls and kicks, each an unbroken 
 // The steps that are named in twenty seconds, and the landings that an onlooker sees meanwhile. The
 // onlooker goes only by where things are, and not by the knocks.
 fn watched(hold: Hold, pulse: Pulse) -> (List<Call>, List<Move>) {
-  var show = Show(), is_clear = [false; 4], calls = List<Call>(), seen = List<Move>()
+  var show = Show(), is_clear = [false; 4], gaps = [0.0; 4]
+  var calls = List<Call>(), seen = List<(F64, Move)>()
   for time in 0..20000 {
     for i, sole in contact.all {
       spot = show.dance.doll.spot(sole)
       gap = show.dance.plank.surface(spot.x) - spot.y
       motion: Motion = if sole.part == :heel { :heel } else { :toe }
-      if is_clear[i] and gap <= 0.0 { seen.push(Move { side: sole.side, motion, time }) }
+      if is_clear[i] and gap <= 0.0 {
+        moment = F64(time - 1) + gaps[i] / (gaps[i] - gap)
+        seen.push((moment, Move { side: sole.side, motion, time }))
+      }
+
+      gaps[i] = gap
       is_clear[i] = gap > if is_clear[i] { 0.0 } else { 3.0 }
     }
 
     calls += show.advance(hold, 1, pulse: pulse).calls
   }
 
-  (calls, seen)
+  (calls, seen.sorted_by(((moment, _)) => moment).map(((_, move)) => move))
 }
 
 fn expect_steps_as_seen(hold: Hold, pulse: Pulse) {
@@ -76,6 +82,10 @@ fn expect_steps_as_seen(hold: Hold, pulse: Pulse) {
 
 test "no step is named across a gentle landing that isn't in its pattern" {
   expect_steps_as_seen(Hold { height: 35, lean: 50 }, Pulse { finger: :tick, tempo: 160 })
+}
+
+test "no step is named from two landings in one millisecond that came the other way round" {
+  expect_steps_as_seen(Hold {}, Pulse { finger: :tick, tempo: 120 })
 }
 
 test "when a kick is named, that very foot is well off the plank, on the side that the name says" {
