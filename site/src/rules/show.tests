@@ -46,12 +46,12 @@ test "a plain, hard beat brings out shuffles, rolls and kicks, each an unbroken 
   }
 }
 
-// The steps that are named in twenty seconds, and the landings that an onlooker sees meanwhile. The
-// onlooker goes only by where things are, and not by the knocks.
-fn watched(hold: Hold, pulse: Pulse) -> (List<Call>, List<Move>) {
+// What the show reports, and the landings that an onlooker sees meanwhile, in order. The onlooker
+// goes only by where things are, and not by the knocks.
+fn watched(hold: Hold, pulse: Pulse, milliseconds: Int) -> (Events, List<Move>) {
   var show = Show(), is_clear = [false; 4], gaps = [0.0; 4]
-  var calls = List<Call>(), seen = List<(F64, Move)>()
-  for time in 0..20000 {
+  var events = Events {}, seen = List<(F64, Move)>()
+  for time in 0..milliseconds {
     for i, sole in contact.all {
       spot = show.dance.doll.spot(sole)
       gap = show.dance.plank.surface(spot.x) - spot.y
@@ -65,19 +65,29 @@ fn watched(hold: Hold, pulse: Pulse) -> (List<Call>, List<Move>) {
       is_clear[i] = gap > if is_clear[i] { 0.0 } else { 3.0 }
     }
 
-    calls += show.advance(hold, 1, pulse: pulse).calls
+    events.add(show.advance(hold, 1, pulse: pulse))
   }
 
-  (calls, seen.sorted_by(((moment, _)) => moment).map(((_, move)) => move))
+  (events, seen.sorted_by(((moment, _)) => moment).map(((_, move)) => move))
 }
 
-fn expect_steps_as_seen(hold: Hold, pulse: Pulse) {
-  (calls, seen) = watched(hold, pulse)
-  for call in calls {
+fn expect_steps_as_seen(hold: Hold, pulse: Pulse, milliseconds: Int = 20000) {
+  (events, seen) = watched(hold, pulse, milliseconds)
+  for call in events.calls {
     named = call.moves.filter(move => move.motion.is_contact)
     start = seen.find(named[0]) else panic("nobody saw that landing")
     expect seen[start..start + named.size] == named
   }
+
+  expect events.moves.filter(move => move.motion.is_contact) == seen
+}
+
+test "however he's held and drummed, his contacts and steps are what an onlooker sees" (
+  hold: Hold,
+  pulse: Pulse,
+) {
+  set_time_limit(120s)
+  expect_steps_as_seen(hold, pulse, milliseconds: 2500)
 }
 
 test "no step is named across a gentle landing that isn't in its pattern" {
