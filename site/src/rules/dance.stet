@@ -49,6 +49,12 @@ fn Dance.approach(self, i: Int) -> Approach {
   Approach { contact: contact.all[i], spot, speed }
 }
 
+// The knocks are just these landings of one millisecond, from the earliest to the latest.
+pub spec fn is_in_landing_order(knocks: [Knock], landings: [Knock]) -> Bool {
+  is_permutation(knocks, landings)
+    and every i in 1..knocks.size { knocks[i - 1].head_start >= knocks[i].head_start }
+}
+
 pub fn Dance.tap(edit self, tap: Tap) -> Knock {
   claim result.source == :hand(tap) and result.x == tap.x and result.time == @time
   claim identical(@history, old @history + [result])
@@ -67,7 +73,7 @@ pub fn Dance.tick(edit self, hold: Hold) -> List<Knock> {
   claim every knock in result { (old self).accounts_for(knock) }
 
   // No landing is lost or repeated, and a sole that has lifted is ready to knock again.
-  claim identical(result, (old self).landings())
+  claim is_in_landing_order(result, (old self).landings())
   claim every i in 0..contact.all.size {
     @is_lifted[i] == old @plank.leaves_lifted(@doll.spot(contact.all[i]), @is_lifted[i])
   }
@@ -94,7 +100,7 @@ pub fn Dance.tick(edit self, hold: Hold) -> List<Knock> {
 
 fn Dance.listen(edit self) -> List<Knock> {
   claim every knock in result { (old self).accounts_for(knock) }
-  claim identical(result, (old self).landings())
+  claim is_in_landing_order(result, (old self).landings())
 
   var knocks = List<Knock>()
   for i in 0..contact.all.size {
@@ -103,5 +109,6 @@ fn Dance.listen(edit self) -> List<Knock> {
     @last_gaps[i] = @plank.gap_below(sole.spot)
   }
 
+  knocks.sort_by(knock => -knock.head_start)
   knocks
 }

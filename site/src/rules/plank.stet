@@ -21,12 +21,14 @@ const loudest_speed = 2250.0
 
 pub type Source = hand(Tap) | foot(Contact)
 
-// `force` runs from 0 to 1, and `time` is in milliseconds since the dance began.
+// `force` runs from 0 to 1, and `time` is in milliseconds since the dance began. A foot lands
+// a little before its knock's `time`, and `head_start` says by how many nanoseconds.
 pub type Knock {
   pub readonly source: Source,
   pub readonly x: F64,
   pub readonly force: F64,
   pub readonly time: Int,
+  pub readonly head_start: Int = 0,
 }
   claim clamp_x <= @x <= tip_x
   claim 0.0 < @force <= 1.0
@@ -79,6 +81,11 @@ pub fn Plank.tap(edit self, tap: Tap, time: Int) -> Knock {
 // A heel or a toe at one moment. `speed` is how fast it has been closing on the plank.
 pub data Approach { contact: Contact, spot: Point, speed: F64 }
 
+// How many nanoseconds ago the sole reached the plank, going by how far it has sunk in since.
+fn Plank.head_start(self, sole: Approach) -> Int {
+  (-@gap_below(sole.spot) / sole.speed * 1e9).to_int_clamped(0)
+}
+
 // The knock that's owed for this sole now: one if it has come down on the plank from clear above
 // it. It's at that place, and as hard as the landing was fast, within limits.
 pub spec fn Plank.landing(self, sole: Approach, was_lifted: Bool, time: Int) -> Knock? {
@@ -86,7 +93,13 @@ pub spec fn Plank.landing(self, sole: Approach, was_lifted: Bool, time: Int) -> 
   is_on_plank = clamp_x <= x <= tip_x and y >= @surface(x)
   if not (was_lifted and is_on_plank) { return none }
   speed = if sole.speed > quietest_speed { sole.speed } else { quietest_speed }
-  Knock { source: :foot(sole.contact), x, force: min(speed / loudest_speed, 1.0), time }
+  Knock {
+    source: :foot(sole.contact),
+    x,
+    force: min(speed / loudest_speed, 1.0),
+    time,
+    head_start: @head_start(sole),
+  }
 }
 
 // A sole counts as lifted from when it's clear of the plank until it next touches.
@@ -116,7 +129,13 @@ pub fn Plank.meet(self, sole: Approach, edit is_lifted: Bool, time: Int) -> Knoc
 
   has_landed = replace(edit is_lifted, false)
   if not has_landed { return none }
-  Knock { source: :foot(sole.contact), x: sole.spot.x, force: force_of(sole.speed), time }
+  Knock {
+    source: :foot(sole.contact),
+    x: sole.spot.x,
+    force: force_of(sole.speed),
+    time,
+    head_start: @head_start(sole),
+  }
 }
 
 fn force_of(speed: F64) -> F64 {

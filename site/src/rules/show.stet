@@ -1,7 +1,7 @@
 // The whole performance: the dance, and the caller who watches it.
 import ./caller { Call, Caller, is_run_of }
 import ./contact { Contact, Tap }
-import ./dance { Dance }
+import ./dance { Dance, is_in_landing_order }
 import ./hold { Hold }
 import ./plank { Knock }
 import ./skeleton { Chain, Side }
@@ -120,7 +120,7 @@ fn Show.is_due(self, pulse: Pulse) -> Bool {
 
 fn Show.tick(edit self, hold: Hold) -> Events {
   claim every knock in result.knocks { (old @dance).accounts_for(knock) }
-  claim identical(result.knocks, (old @dance).landings())
+  claim is_in_landing_order(result.knocks, (old @dance).landings())
   claim identical(@dance.history, old @dance.history + result.knocks)
   claim @dance.time == old @dance.time + 1
   claim result.moves
