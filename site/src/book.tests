@@ -62,6 +62,28 @@ test "two tabs that dance at once add to one book" {
   expect_counts(second, danced)
 }
 
+// Takes over a demonstration after this long, and expects the book to have just the steps on the
+// tape that began after that.
+fn expect_only_own_steps(watching: Duration) {
+  tab = open_tab("/")
+  tab.set_frame_rate(20)
+  tab.click("Watch a dance")
+  wait(watching)
+  var shown = tab.count(css("#tape .mark")), danced = List<Text>()
+  dance_a_little(tab)
+  for place in 1..=tab.count(css("#tape li")) {
+    entry = "#tape li:nth-child({place})"
+    if shown <= 0 { danced += tab.texts(css("{entry} small")) }
+    shown -= tab.count(css("{entry} .mark"))
+  }
+
+  expect_counts(tab, danced)
+}
+
+test "a step that a demonstration began isn't the player's, though it ends after their tap" {
+  expect_only_own_steps(500ms)
+}
+
 test "a step is called new only the first time" {
   set_time_limit(120s)
   tab = open_tab("/")
