@@ -80,8 +80,9 @@ fn expect_only_own_steps(watching: Duration) {
   expect_counts(tab, danced)
 }
 
-test "a step that a demonstration began isn't the player's, though it ends after their tap" {
-  expect_only_own_steps(500ms)
+test "whenever the player takes over, the book gets just the steps that begin after that" {
+  set_time_limit(180s)
+  expect_only_own_steps(100ms * each(0..10))
 }
 
 test "a step is called new only the first time" {
