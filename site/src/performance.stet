@@ -32,8 +32,9 @@ pub live has_begun = @show.last_tap is not none
 // The step that was last demonstrated, until the player has danced it too.
 pub var practicing: Step? = none
 
-// A demonstration's steps don't go in the book, and nor do any that he finishes after it.
-var is_players_turn = true
+// When the player's turn began. Only the steps that he has begun since then go in the book. It's
+// none from the start of a demonstration until they take over.
+var turn_start: Int? = 0
 
 pub fn tap(finger: Tap) {
   take_over()
@@ -62,7 +63,7 @@ pub fn demonstrate(number: Number) {
   @practicing = if number is :one_step(step) { step } else { none }
   band.from_the_top()
   @keeps_beat = false
-  @is_players_turn = false
+  @turn_start = none
 }
 
 pub fn stop_showing() { @demonstration = none }
@@ -70,7 +71,7 @@ pub fn stop_showing() { @demonstration = none }
 fn take_over() {
   Speaker.wake()
   stop_showing()
-  @is_players_turn = true
+  if @turn_start is none { @turn_start = @show.dance.time }
 }
 
 task animate {
@@ -130,7 +131,8 @@ fn take_in(events: Events) {
 
 fn acknowledge(call: Call) {
   if edit @demonstration is some(demonstration) { demonstration.notice(call.step) }
-  if not @is_players_turn { return }
+  since = @turn_start else return
+  if call.start() < since { return }
   progress.credit(call)
   if @practicing == call.step { @practicing = none }
 }

@@ -5,6 +5,8 @@ import ./steps { Move, Step, longest_pattern, matches, spells }
 pub type Call { pub readonly step: Step, pub readonly moves: List<Move> }
   claim spells(@moves, @step)
 
+pub fn Call.start(self) -> Int { @moves[0].time }
+
 pub fn Call.end(self) -> Int { @moves[@moves.size - 1].time }
 
 // `unnamed` is the latest few moves that aren't yet part of any step.
