@@ -43,9 +43,9 @@ class Tab:
         assert "exceptionDetails" not in reply, reply["result"]
         return reply["result"].get("value")
 
-    def press(self, key):
+    def press(self, key, code=""):
         for kind in ["keyDown", "keyUp"]:
-            self.send("Input.dispatchKeyEvent", type=kind, key=key)
+            self.send("Input.dispatchKeyEvent", type=kind, key=key, code=code)
 
 
 class QuietHandler(http.server.SimpleHTTPRequestHandler):
