@@ -5,6 +5,17 @@ import sys
 sys.dont_write_bytecode = True
 from support.chromium import open_page
 
+PLACES = ["KeyA", "KeyS", "KeyD", "KeyF", "KeyG", "KeyH", "KeyJ", "KeyK", "KeyL", "Semicolon"]
+PADS = [["Tick"], ["Pat"], ["Rap"], ["Thump"], [], [], ["Thump"], ["Rap"], ["Pat"], ["Tick"]]
+HOME_ROWS = {
+    "US": "asdfghjkl;",
+    "US, with Shift": "ASDFGHJKL:",
+    "French": "qsdfghjklm",
+    "German": "asdfghjklö",
+    "Spanish": "asdfghjklñ",
+    "Russian": "фывапролдж",
+}
+
 
 def pads_struck(tab, key, place):
     tab.press(key, place)
@@ -16,5 +27,6 @@ def pads_struck(tab, key, place):
 
 with open_page("frames.js") as tab:
     tab.run("untilDrawn()")
-    assert pads_struck(tab, "l", "KeyL") == ["Pat"]
-    assert pads_struck(tab, "ö", "Semicolon") == ["Tick"]
+    for layout, row in HOME_ROWS.items():
+        struck = [pads_struck(tab, key, place) for key, place in zip(row, PLACES)]
+        assert struck == PADS, f"{layout}: the home row strikes {struck}"
