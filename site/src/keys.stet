@@ -19,6 +19,15 @@ fn finger_on(key: Str) -> Tap? {
   Tap.all.first_where(finger => keys_of(finger).0 == key or keys_of(finger).1 == key)
 }
 
+// On any other keyboard, the keys in the same places work.
+table finger_at(place: Str) -> Tap? {
+  "KeyA" or "Semicolon" => :tick
+  "KeyS" or "KeyL"      => :pat
+  "KeyD" or "KeyK"      => :rap
+  "KeyF" or "KeyJ"      => :thump
+  else                  => none
+}
+
 // A slider needs the arrow keys for itself, but the drumming keys should still work there.
 pub fn keep_arrows(event: KeyEvent) {
   if event.key.starts_with("Arrow") { event.stop_propagation() }
@@ -32,9 +41,7 @@ pub fn press(event: KeyEvent) {
     "ArrowLeft" => move_stick(0, -nudge)
     "ArrowRight" => move_stick(0, nudge)
     else => {
-      // On a keyboard without Latin letters, the keys in the same places work.
-      finger =
-        finger_on(event.key.upper_ascii()) else finger_on(event.code.replace("Key", "")) else return
+      finger = finger_on(event.key.upper_ascii()) else finger_at(event.code) else return
       if not event.repeat { performance.tap(finger) }
     }
   }
