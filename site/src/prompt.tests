@@ -33,6 +33,15 @@ test "a lesson shows its step, and the book counts it only when the player follo
   expect tab.is_visible(css(".step-heel_kick.found")) and tab.count(css("#target")) == 0
 }
 
+test "the arrow keys show how far from the ring they've taken him" {
+  tab = open_tab("/")
+  tab.press_in("Show me the heel kick", "enter")
+  wait(1s)
+  for _ in 0..3 { tab.press("right") }
+  expect numbers(tab, "#target", "transform") == [420.0, 437.5]
+  expect numbers(tab, "#aim", "transform") == [495.0, 437.5]
+}
+
 test "the page stops drumming when it's told to, or when the player takes over" {
   tab = open_tab("/")
   tab.click("Keep the beat")
