@@ -1,6 +1,7 @@
 import test_tabs { becomes_true, css, open_tab, wait }
 import ./listening { FakeSpeaker, taps_heard }
 import ./reading { numbers }
+import ./rules/steps { Step }
 import ./speaker { Speaker }
 
 with test_tabs, Speaker = FakeSpeaker {}
@@ -40,6 +41,26 @@ test "the arrow keys show how far from the ring they've taken him" {
   for _ in 0..3 { tab.press("right") }
   expect numbers(tab, "#target", "transform") == [420.0, 437.5]
   expect numbers(tab, "#aim", "transform") == [495.0, 437.5]
+}
+
+test "every lesson's ring can be reached with the arrow keys, going only by what's drawn" {
+  set_time_limit(120s)
+  step = Step.all[each(0..Step.all.size)]
+  tab = open_tab("/")
+  tab.press_in("Show me the {step.title.lower_ascii()}", "enter")
+  tab.press("up")
+  ring = numbers(tab, "#target", "transform")
+  for axis, (less, more) in [("left", "right"), ("up", "down")] {
+    for _ in 0..20 {
+      way = ring[axis] - numbers(tab, "#aim", "transform")[axis]
+      if way.abs() < 15.0 { break }
+      tab.press(if way < 0.0 { less } else { more })
+    }
+  }
+
+  aim = numbers(tab, "#aim", "transform")
+  radius = numbers(tab, "#target circle:last-child", "r")[0]
+  expect (aim[0] - ring[0]).hypot(aim[1] - ring[1]) < radius
 }
 
 test "the page stops drumming when it's told to, or when the player takes over" {
