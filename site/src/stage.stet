@@ -40,7 +40,7 @@ pub view Stage() {
     <hands.Holding doll={dance.doll}/>
     <Figure doll={dance.doll}/>
     if performance.showing is none and performance.practicing is some(step) {
-      <Target spot={lesson_for(step).hold.pointer()}/>
+      <Target spot={lesson_for(step).hold.pointer()} aim={performance.hold.pointer()}/>
     }
     for knock in performance.recent.knocks.filter(knock => knock.source is :foot(_))
         key (knock.time, knock.source) {
@@ -106,10 +106,12 @@ view Spark(knock: Knock, plank: Plank, now: Int) {
   />
 }
 
-// Where to put the pointer for the step that's being practiced.
-view Target(spot: Point) {
+// Where to put the pointer for the step that's being practiced. A dot shows where it is now, since
+// the arrow keys move no pointer.
+view Target(spot: Point, aim: Point) {
   <g id="target" transform="translate({spot.x} {spot.y})" fill="none">
     <circle r="22" stroke="#17100b" stroke-width="8" opacity="0.6"/>
     <circle r="22" stroke="#fff" stroke-width="3.5" stroke-dasharray="9 4.8"/>
   </g>
+  <circle id="aim" transform="translate({aim.x} {aim.y})" r="6" fill="#fff" stroke="#17100b" stroke-width="2"/>
 }
