@@ -46,6 +46,9 @@ pub table pattern(step: Step) -> List<Beat> {
 
 pub const longest_pattern = 4
 
+// The caller looks back only this far, so it could never name a longer step.
+claim every step: Step { pattern(step).size <= longest_pattern }
+
 // A silence of more than this many milliseconds breaks a step.
 pub const longest_pause = 400
 
