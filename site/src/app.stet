@@ -1,3 +1,4 @@
+import widgets/dialog
 import widgets/tooltips
 import ./band
 import ./book { Book }
@@ -5,6 +6,7 @@ import ./controls
 import ./keys
 import ./notation
 import ./performance
+import ./progress
 import ./prompt { Prompt }
 import ./rules/dance { Dance }
 import ./speaker { Speaker }
@@ -21,6 +23,9 @@ claim never uses speaker.sound except [band.play]
 claim never uses band.play except [performance.tap_aloud, performance.advance_aloud]
 claim never uses Dance.tap except [performance.tap_aloud, performance.advance_aloud]
 claim never uses Dance.tick except [performance.advance_aloud]
+
+// Nothing on the page clears the player's book without asking.
+claim before progress.clear() { dialog.confirm returned true }
 
 view Page() {
   <main class="dark" on.keydown={keys.press(event)} on.pointerup={Speaker.wake()}>
