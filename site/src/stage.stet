@@ -113,5 +113,12 @@ view Target(spot: Point, aim: Point) {
     <circle r="22" stroke="#17100b" stroke-width="8" opacity="0.6"/>
     <circle r="22" stroke="#fff" stroke-width="3.5" stroke-dasharray="9 4.8"/>
   </g>
-  <circle id="aim" transform="translate({aim.x} {aim.y})" r="6" fill="#fff" stroke="#17100b" stroke-width="2"/>
+  <circle
+    id="aim"
+    transform="translate({aim.x} {aim.y})"
+    r="6"
+    fill="#fff"
+    stroke="#17100b"
+    stroke-width="2"
+  />
 }
