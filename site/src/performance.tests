@@ -1,5 +1,7 @@
-import test_tabs { css, open_tab, wait }
+import test_tabs { BrowserTab, css, open_tab, wait }
 import ./listening { FakeSpeaker, footfalls_heard, knocks_heard, melody_heard, taps_heard }
+import ./reading { drawn_at }
+import ./rules/geometry { Point }
 
 with test_tabs, Speaker = FakeSpeaker {}
 
@@ -34,6 +36,31 @@ test "one tap sets his feet clattering, and then all goes quiet" {
   expect footfalls_heard().size >= before + 4
   wait(5s)
   expect knocks_heard().size == after
+}
+
+fn toes(tab: BrowserTab) -> List<Point> {
+  ["left", "right"].map(side => drawn_at(tab, ".leg.{side} .tip", 40.0, 20.0))
+}
+
+test "left crouching and leaning forward, he stays put for two minutes, and then dances at once" {
+  set_time_limit(240s)
+  tab = open_tab("/")
+  tab.set_frame_rate(20)
+  wait(3800ms)
+  for key in List.filled(4, "down") + List.filled(8, "right") {
+    wait(200ms)
+    tab.press(key)
+  }
+
+  wait(5s)
+  (tape, places, heard) = (tab.texts(css("#tape li")), toes(tab), footfalls_heard().size)
+  wait(115s)
+  expect tab.texts(css("#tape li")) == tape and footfalls_heard().size == heard
+  expect toes(tab) == places
+
+  tab.press("f")
+  wait(300ms)
+  expect footfalls_heard().size > heard and toes(tab) != places
 }
 
 test "while he's lifted high, only the taps are heard" {
