@@ -12,6 +12,10 @@ pub type Dance {
   pub readonly time: Int = 0,
   is_lifted: [Bool; 4] = [false; 4],
 
+  // How the stick was last held, and the time of the latest tap or move of it.
+  pub readonly held: Hold = Hold {},
+  pub readonly last_played: Int = 0,
+
   // How far above the plank each sole was a millisecond ago.
   last_gaps: [F64; 4] = [0.0; 4],
 
@@ -58,12 +62,13 @@ pub spec fn is_in_landing_order(knocks: [Knock], landings: [Knock]) -> Bool {
 pub fn Dance.tap(edit self, tap: Tap) -> Knock {
   claim result.source == :hand(tap) and result.x == tap.x and result.time == @time
   claim identical(@history, old @history + [result])
-  claim identical(self, Dance { ..old self, plank: @plank, history: @history })
+  claim identical(self, Dance { ..old self, plank: @plank, last_played: @time, history: @history })
 
   // A foot that has just landed knocks the same, whether or not a tap comes with it.
   claim identical(@landings(), (old self).landings())
 
   knock = @plank.tap(tap, @time)
+  @last_played = @time
   @history = proof_only(@history + [knock])
   knock
 }
@@ -85,6 +90,16 @@ pub fn Dance.tick(edit self, hold: Hold) -> List<Knock> {
 
   claim @time == old @time + 1
   claim identical(@history, old @history + result)
+
+  // From five seconds after the last tap or move of the stick, nothing knocks and nothing creeps.
+  claim @held == hold
+    and @last_played == if hold == old @held { old @last_played } else { old @time }
+  claim if old @time - @last_played >= 5000 {
+    result.is_empty() and identical(@doll, old @doll) and identical(@plank, old @plank)
+  }
+
+  if hold != @held { @last_played = @time }
+  @held = hold
 
   knocks = @listen()
   for knock in knocks {

@@ -1,5 +1,6 @@
 import random
 import ./contact { Part }
+import ./geometry { Point }
 
 pub fn pass(edit dance: Dance, hold: Hold, milliseconds: Int) -> List<Knock> {
   var knocks = List<Knock>()
@@ -96,6 +97,28 @@ test "left alone, he falls silent" {
   _ = dance.tap(:thump)
   _ = pass(edit dance, hold, 6000)
   expect pass(edit dance, hold, 3000).is_empty()
+}
+
+fn soles(dance: Dance) -> List<Point> { contact.all.map(sole => dance.doll.spot(sole)) }
+
+test "five seconds after eight taps in any stance he's still and silent, until he's set down again" (
+  hold: Hold,
+  tap: Tap,
+  pause: u8,
+) {
+  set_time_limit(120s)
+  var dance = Dance()
+  for _ in 0..8 {
+    _ = pass(edit dance, hold, 200 + Int(pause))
+    _ = dance.tap(tap)
+  }
+
+  _ = pass(edit dance, hold, 5000)
+  places = soles(dance)
+  expect pass(edit dance, hold, 3000).is_empty() and soles(dance) == places
+
+  _ = pass(edit dance, Hold { height: 100 }, 1000)
+  expect not pass(edit dance, Hold {}, 1000).is_empty()
 }
 
 fn expect_in_place(dance: Dance) {
