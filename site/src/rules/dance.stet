@@ -6,6 +6,14 @@ import ./plank { Approach, Knock, Plank }
 
 const tick_seconds = 0.001
 
+// Left alone for this many milliseconds, he begins to settle, and then he comes to rest. Friction
+// alone would let a loaded foot creep for a minute, so at rest nothing moves at all.
+const settling_after = 3000
+const resting_after = 4500
+
+// While he settles, his limbs lose a growing share of their speed, up to this much each second.
+const strongest_drag = 24.0
+
 pub type Dance {
   pub readonly doll: Doll = Doll(),
   pub readonly plank: Plank = Plank(),
@@ -22,6 +30,12 @@ pub type Dance {
   // Every knock so far. Only proofs keep this, to show that callers pass each one on.
   pub readonly history: ProofOnly<List<Knock>> = proof_only([]),
 }
+  // Coming to rest never leaves a landing unheard.
+  claim if @time - @last_played > resting_after {
+    every i in 0..contact.all.size {
+      not (@is_lifted[i] and @plank.touches(@doll.spot(contact.all[i])))
+    }
+  }
 
 pub fn Dance.new() -> Dance { Dance {} }
 
@@ -102,15 +116,24 @@ pub fn Dance.tick(edit self, hold: Hold) -> List<Knock> {
   @held = hold
 
   knocks = @listen()
-  for knock in knocks {
-    if knock.source is :foot(sole) { @doll.jolt(sole.side, knock.force) }
+  alone = @time - @last_played
+  if alone < resting_after {
+    for knock in knocks {
+      if knock.source is :foot(sole) { @doll.jolt(sole.side, knock.force) }
+    }
+
+    if alone > settling_after { @doll.slow(drag(alone) * tick_seconds) }
+    @doll.advance(hold, edit @plank, tick_seconds)
+    @plank.spring(tick_seconds)
   }
 
-  @doll.advance(hold, edit @plank, tick_seconds)
-  @plank.spring(tick_seconds)
   @time += 1
   @history = proof_only(@history + knocks)
   knocks
+}
+
+fn drag(alone: Int) -> F64 {
+  strongest_drag * F64(alone - settling_after) / F64(resting_after - settling_after)
 }
 
 fn Dance.listen(edit self) -> List<Knock> {

@@ -121,6 +121,44 @@ test "five seconds after eight taps in any stance he's still and silent, until h
   expect not pass(edit dance, Hold {}, 1000).is_empty()
 }
 
+test "his legs swing down and slow before he rests, so he's never frozen in mid kick" {
+  hold = Hold { height: each(50, 100), lean: each(-100, 0, 100) }
+  var dance = Dance()
+  for _ in 0..8 {
+    _ = dance.tap(:thump)
+    _ = pass(edit dance, Hold {}, 400)
+  }
+
+  _ = pass(edit dance, hold, resting_after - 100)
+  earlier = soles(dance)
+  _ = pass(edit dance, hold, 1000)
+  for i, spot in soles(dance) {
+    expect (spot.x - earlier[i].x).hypot(spot.y - earlier[i].y) < 1.0
+    expect spot.y > dance.doll.hips.y + 160.0
+  }
+}
+
+test "played as seldom as every three seconds, he's as lively as if he never settled" (
+  hold: Hold,
+  tap: Tap,
+) {
+  set_time_limit(120s)
+  var dance = Dance(), tireless = Dance()
+  for time in 0..9000 {
+    if time % 6000 == 0 { expect dance.tap(tap) == tireless.tap(tap) }
+    held = if time < 3000 {
+      hold
+    } else {
+      hold.nudged(if hold.height > 0 { -1 } else { 1 }, 0)
+    }
+
+    tireless.last_played = time
+    expect dance.tick(held) == tireless.tick(held)
+  }
+
+  expect dance.doll == tireless.doll
+}
+
 fn expect_in_place(dance: Dance) {
   expect 500.0 < dance.doll.hips.x < 800.0 and 150.0 < dance.doll.hips.y < 450.0
   for sole in contact.all {

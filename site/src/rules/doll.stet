@@ -68,6 +68,12 @@ pub fn Doll.spot(self, contact: Contact) -> Point {
 // A knock runs up through his body and shakes the arm on that side.
 pub fn Doll.jolt(edit self, side: Side, force: F64) { @arms[Int(side)].hurry(arm_jolt * force) }
 
+// Takes this share of each limb's speed away.
+pub fn Doll.slow(edit self, share: F64) {
+  for edit leg in @legs { leg.slow(share) }
+  for edit arm in @arms { arm.slow(share) }
+}
+
 pub fn Doll.advance(edit self, hold: Hold, edit board: Plank, seconds: F64) {
   acceleration = (
     (hold.hips() - @hips) * stick_radians_per_second - @velocity * (2.0 * stick_damping)

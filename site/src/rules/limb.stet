@@ -55,6 +55,8 @@ pub fn Limb.push(edit self, lever: PerPiece, impulse: F64) { @spin += @response(
 // Hurries the whole limb on, whichever way it's already swinging.
 pub fn Limb.hurry(edit self, spin: F64) { @spin += spin.copysign(@backswing()) }
 
+pub fn Limb.slow(edit self, share: F64) { @spin -= @spin * share }
+
 // Lets the limb's weight and its pins' friction act. `pull` is gravity as the limb feels it.
 pub fn Limb.swing(edit self, pull: Point, seconds: F64) {
   var torque = @weight(pull) + @whip()

@@ -104,8 +104,20 @@ pub fn Show.advance(edit self, hold: Hold, milliseconds: Int, pulse: Pulse? = no
     }
   }
 
+  // With no beat and a steady stick, time alone never wakes him.
+  claim if pulse is none and hold == old @dance.held {
+    @dance.last_played == old @dance.last_played
+      and every knock in result.knocks { knock.time - @dance.last_played < 5000 }
+  }
+
   var events = Events {}
   for _ in 0..milliseconds {
+    invariant if pulse is none and hold == old @dance.held {
+      @dance.held == hold
+        and @dance.last_played == old @dance.last_played
+        and every knock in events.knocks { knock.time - @dance.last_played < 5000 }
+    }
+
     if pulse is some(steady) and @is_due(steady) { events.add(@tap(steady.finger)) }
     events.add(@tick(hold))
   }
