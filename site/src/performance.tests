@@ -120,6 +120,21 @@ test "a hidden tab doesn't save up beats for when it's shown again" {
   expect taps_heard() == [:rap]
 }
 
+test "a tab that's hidden in mid dance doesn't knock when it's shown again" {
+  tab = open_tab("/")
+  tab.set_frame_rate(20)
+  each(tab.press("f"), tab.press("down"))
+  wait(each(0ms, 100ms, 600ms))
+  tab.hide()
+  wait(5s)
+  heard = footfalls_heard().size
+  wait(1m)
+  tab.show()
+  wait(2s)
+  expect footfalls_heard().size == heard
+  expect heard > 0 and tab.count(css("#tape .heel, #tape .toe")) == heard
+}
+
 test "on the tempo slider the arrow keys set the tempo, and the letters still drum" {
   tab = open_tab("/")
   for key in ["right", "right", "right", "s"] { tab.press_in("Tempo", key) }
