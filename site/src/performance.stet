@@ -1,4 +1,5 @@
 // The state of the performance, and the loop that moves it on.
+import tab as this_tab
 import ./band
 import ./progress
 import ./rules/caller { Call }
@@ -26,6 +27,7 @@ pub var pulse = Pulse { finger: :rap, tempo: 130 }
 
 var demonstration: Demonstration? = none
 pub live showing = @demonstration?.number
+live is_drumming = @keeps_beat or @demonstration is not none
 
 pub live has_begun = @show.last_tap is not none
 
@@ -83,9 +85,20 @@ task animate {
   }
 }
 
+// He finishes his dance in a hidden tab, or else he'd knock whenever it was next shown. If the page
+// is drumming, everything waits for that instead.
+task finish_unseen {
+  run while not this_tab.visible and not @is_drumming and not @show.dance.is_at_rest(@hold)
+
+  loop {
+    await sleep(Duration.from_ms(longest_frame))
+    advance(longest_frame)
+  }
+}
+
 fn advance(milliseconds: Int) {
   follow_demonstration()
-  steady = if @keeps_beat or @demonstration is not none { some(@pulse) } else { none }
+  steady = if @is_drumming { some(@pulse) } else { none }
   take_in(advance_aloud(edit @show, @hold, milliseconds, steady))
 }
 

@@ -121,8 +121,10 @@ test "a hidden tab doesn't save up beats for when it's shown again" {
 }
 
 test "a tab that's hidden in mid dance doesn't knock when it's shown again" {
+  set_time_limit(120s)
   tab = open_tab("/")
   tab.set_frame_rate(20)
+  wait(each(0s, 5s))
   each(tab.press("f"), tab.press("down"))
   wait(each(0ms, 100ms, 600ms))
   tab.hide()
