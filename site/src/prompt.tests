@@ -1,5 +1,5 @@
 import test_tabs { becomes_true, css, open_tab, wait }
-import ./listening { FakeSpeaker, taps_heard }
+import ./listening { FakeSpeaker, footfalls_heard, taps_heard }
 import ./reading { numbers }
 import ./rules/steps { Step }
 import ./speaker { Speaker }
@@ -96,4 +96,47 @@ test "the player is told when he's held too high to dance" {
   expect tab.is_visible("Lower him to reach the plank.")
   tab.press("down")
   expect not tab.is_visible("Lower him to reach the plank.")
+}
+
+test "the player is told when his taps don't reach the doll, however hard they are" {
+  tab = open_tab("/")
+  for _ in 0..8 { tab.press("up") }
+  wait(3s)
+  for _ in 0..4 {
+    tab.press("f")
+    wait(400ms)
+  }
+
+  expect tab.is_visible("Lower him to reach the plank.")
+}
+
+test "that hint comes a second after the first tap that misses, and goes when a foot is met" {
+  tab = open_tab("/")
+  for _ in 0..7 { tab.press("up") }
+  wait(3s)
+  before = footfalls_heard().size
+  for pause in [400ms, 400ms, 160ms] {
+    tab.press("a")
+    wait(pause)
+    expect not tab.is_visible("Lower him to reach the plank.")
+  }
+
+  wait(80ms)
+  expect tab.is_visible("Lower him to reach the plank.") and footfalls_heard().size == before
+  wait(160ms)
+  tab.press("f")
+  expect becomes_true(400ms, () => footfalls_heard().size > before)
+  expect not tab.is_visible("Lower him to reach the plank.")
+}
+
+test "standing flat-footed, a light tap and a long wait bring no hint" {
+  set_time_limit(120s)
+  tab = open_tab("/")
+  tab.set_frame_rate(20)
+  wait(5s)
+  tab.press("a")
+  for _ in 0..20 {
+    wait(500ms)
+    expect not tab.is_visible("Lower him to reach the plank.")
+  }
 }
