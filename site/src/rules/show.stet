@@ -72,6 +72,8 @@ spec fn is_in_order(moves: [Move]) -> Bool {
 
 pub fn Show.new() -> Show { Show {} }
 
+pub fn Show.is_out_of_reach(self) -> Bool { @dance.held.is_out_of_reach() }
+
 pub fn Show.tap(edit self, finger: Tap) -> Events {
   claim result.knocks.size == 1 and result.knocks[0].source == :hand(finger)
   claim result.moves.is_empty() and result.calls.is_empty() and identical(@caller, old @caller)

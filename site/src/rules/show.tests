@@ -115,6 +115,28 @@ test "when a kick is named, that very foot is well off the plank, on the side th
   expect kicks.size == 4
 }
 
+// An onlooker notes each tap and the latest touch, and says whether some tap has gone unanswered.
+test "however he's played, he's out of reach just when a tap has missed him for a second" (
+  turns: List<(u8, Tap?, u8)>,
+) {
+  set_time_limit(120s)
+  var show = Show(), taps = List<Int>(), last_touch = -1
+  for (height, tap, pause) in turns + [(70, none, 255), (70, some(:tick), 255), (0, none, 255)] {
+    hold = Hold { height: Int(height) % 85 }
+    if tap is some(finger) { taps.push(show.tap(finger).knocks[0].time) }
+    for _ in 0..5 * Int(pause) {
+      spots = contact.all.map(sole => show.dance.doll.spot(sole))
+      if spots.any(spot => spot.y >= show.dance.plank.surface(spot.x)) {
+        last_touch = show.dance.time
+      }
+
+      _ = show.advance(hold, 1)
+      has_missed = taps.any(time => time > last_touch and show.dance.time - time >= 1000)
+      expect show.is_out_of_reach() == has_missed
+    }
+  }
+}
+
 fn tap_times(events: Events) -> List<Int> {
   events.knocks.filter(knock => knock.source is :hand(_)).map(knock => knock.time)
 }
