@@ -28,7 +28,10 @@ pub view Prompt() {
 
 fn advice() -> Text {
   if performance.showing is not none { return "Tap to take over." }
-  if performance.hold.is_out_of_reach() { return "Lower him to reach the plank." }
+  if performance.hold.is_out_of_reach() or performance.show.has_missed_a_tap() {
+    return "Lower him to reach the plank."
+  }
+
   step = performance.practicing else return ""
   finger = lesson_for(step).pulse.finger
   "Your turn: point at the ring, and drum {keys.letter(finger)}."

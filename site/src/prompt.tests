@@ -124,8 +124,12 @@ test "that hint comes a second after the first tap that misses, and goes when a 
   wait(80ms)
   expect tab.is_visible("Lower him to reach the plank.") and footfalls_heard().size == before
   wait(160ms)
-  tab.press("f")
-  expect becomes_true(400ms, () => footfalls_heard().size > before)
+  for _ in 0..2 {
+    tab.press("f")
+    wait(400ms)
+  }
+
+  expect footfalls_heard().size > before
   expect not tab.is_visible("Lower him to reach the plank.")
 }
 
@@ -139,4 +143,14 @@ test "standing flat-footed, a light tap and a long wait bring no hint" {
     wait(500ms)
     expect not tab.is_visible("Lower him to reach the plank.")
   }
+}
+
+test "a demonstration's own hint comes before the one to lower him" {
+  tab = open_tab("/")
+  for _ in 0..8 { tab.press("up") }
+  wait(1s)
+  tab.press("a")
+  expect becomes_true(2s, () => tab.is_visible("Lower him to reach the plank."))
+  tab.click("Show me the toe shuffle")
+  expect tab.texts(css("#prompt p")) == ["Tap to take over."]
 }

@@ -41,6 +41,9 @@ pub fn Dance.new() -> Dance { Dance {} }
 
 pub fn Dance.is_at_rest(self, hold: Hold) -> Bool { hold == @held and @time - @last_played > resting_after }
 
+// A foot that rests or rattles on the plank is touching it, though it makes no knock.
+pub fn Dance.is_touching(self) -> Bool { contact.all.any(sole => @plank.touches(@doll.spot(sole))) }
+
 // The knock is of a heel or a toe that's on the plank at this moment, and is at that very place.
 pub spec fn Dance.accounts_for(self, knock: Knock) -> Bool {
   :foot(sole) = knock.source else return false

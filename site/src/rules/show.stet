@@ -13,6 +13,9 @@ const flying_drop = 92.0
 const flying_reach = 75.0
 const fallen_drop = 130.0
 
+// A tap has missed him if no foot touches the plank within this many milliseconds.
+const missing_after = 1000
+
 pub const slowest_tempo = 80
 pub const fastest_tempo = 220
 
@@ -42,6 +45,9 @@ pub type Show {
   caller: Caller = Caller(),
   is_flying: [Bool; 2] = [false; 2],
   pub readonly last_tap: Int? = none,
+
+  // The time of the earliest tap since a foot last touched the plank.
+  unmet_tap: Int? = none,
 }
   // The contacts that the caller has heard are the knocks of his feet: all of them, in order.
   claim contacts(@caller.moves) == footfalls(@dance.history)
@@ -72,7 +78,9 @@ spec fn is_in_order(moves: [Move]) -> Bool {
 
 pub fn Show.new() -> Show { Show {} }
 
-pub fn Show.is_out_of_reach(self) -> Bool { @dance.held.is_out_of_reach() }
+pub fn Show.has_missed_a_tap(self) -> Bool {
+  @unmet_tap is some(time) and @dance.time - time >= missing_after
+}
 
 pub fn Show.tap(edit self, finger: Tap) -> Events {
   claim result.knocks.size == 1 and result.knocks[0].source == :hand(finger)
@@ -80,6 +88,7 @@ pub fn Show.tap(edit self, finger: Tap) -> Events {
   claim identical(@dance.history, old @dance.history + result.knocks)
 
   @last_tap = @dance.time
+  if @unmet_tap is none { @unmet_tap = @dance.time }
   Events { knocks: [@dance.tap(finger)] }
 }
 
@@ -144,6 +153,7 @@ fn Show.tick(edit self, hold: Hold) -> Events {
   claim @caller.moves == old @caller.moves + result.moves
   claim @caller.calls == old @caller.calls + result.calls
 
+  if @unmet_tap is not none and @dance.is_touching() { @unmet_tap = none }
   knocks = @dance.tick(hold)
 
   // The knocks are from the start of this millisecond, and the flights from its end.

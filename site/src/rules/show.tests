@@ -116,7 +116,7 @@ test "when a kick is named, that very foot is well off the plank, on the side th
 }
 
 // An onlooker notes each tap and the latest touch, and says whether some tap has gone unanswered.
-test "however he's played, he's out of reach just when a tap has missed him for a second" (
+test "however he's played, a tap has missed him just when no foot has touched for a second" (
   turns: List<(u8, Tap?, u8)>,
 ) {
   set_time_limit(120s)
@@ -132,7 +132,7 @@ test "however he's played, he's out of reach just when a tap has missed him for 
 
       _ = show.advance(hold, 1)
       has_missed = taps.any(time => time > last_touch and show.dance.time - time >= 1000)
-      expect show.is_out_of_reach() == has_missed
+      expect show.has_missed_a_tap() == has_missed
     }
   }
 }
