@@ -1,6 +1,7 @@
 import widgets/dialog
 import widgets/tooltips
 import ./band
+import ./beat
 import ./book { Book }
 import ./controls
 import ./keys
@@ -23,6 +24,10 @@ claim never uses speaker.sound except [band.play]
 claim never uses band.play except [performance.tap_aloud, performance.advance_aloud]
 claim never uses Dance.tap except [performance.tap_aloud, performance.advance_aloud]
 claim never uses Dance.tick except [performance.advance_aloud]
+
+// Only the player's own keys, pads, clicks and slider change their finger and tempo.
+claim never uses beat.set_finger except [keys.press, controls.Pads, Stage]
+claim never uses beat.set_tempo except [controls.Options]
 
 // Nothing on the page clears the player's book without asking.
 claim before progress.clear() { dialog.confirm returned true }

@@ -1,5 +1,6 @@
 // The buttons under the stage.
 import ./band
+import ./beat
 import ./keys
 import ./performance
 import ./rules/contact { Tap }
@@ -45,11 +46,11 @@ pub view Options() {
         min={slowest_tempo}
         max={fastest_tempo}
         step="5"
-        value={performance.pulse.tempo}
+        value={beat.pulse.tempo}
         on.input={performance.set_tempo(value)}
         on.keydown={keys.keep_arrows(event)}
       />
-      <span>"{performance.pulse.tempo} bpm"</span>
+      <span>"{beat.pulse.tempo} bpm"</span>
     </label>
     <Switch label="Tune" is_on={band.has_tune} on.flip={band.set_tune(value)}/>
     <Switch label="Sound" is_on={band.has_sound} on.flip={band.set_sound(value)}/>

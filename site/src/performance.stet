@@ -1,6 +1,7 @@
 // The state of the performance, and the loop that moves it on.
 import tab as this_tab
 import ./band
+import ./beat
 import ./progress
 import ./rules/caller { Call }
 import ./rules/contact { Tap }
@@ -23,7 +24,6 @@ pub var hold = Hold {}
 pub var recent = Events {}
 pub var transcript = Transcript()
 pub var keeps_beat = false
-pub var pulse = Pulse { finger: :rap, tempo: 130 }
 
 var demonstration: Demonstration? = none
 pub live showing = @demonstration?.number
@@ -40,7 +40,7 @@ var turn_start: Int? = 0
 
 pub fn tap(finger: Tap) {
   take_over()
-  @pulse.finger = finger
+  beat.set_finger(finger)
   take_in(tap_aloud(edit @show, finger))
 }
 
@@ -51,7 +51,7 @@ pub fn set_keeps_beat(is_on: Bool) {
 
 pub fn set_tempo(tempo: Tempo) {
   stop_showing()
-  @pulse.tempo = tempo
+  beat.set_tempo(tempo)
 }
 
 pub fn set_hold(wanted: Hold) {
@@ -97,18 +97,15 @@ task finish_unseen {
 }
 
 fn advance(milliseconds: Int) {
-  follow_demonstration()
-  steady = if @is_drumming { some(@pulse) } else { none }
-  take_in(advance_aloud(edit @show, @hold, milliseconds, steady))
-}
-
-fn follow_demonstration() {
+  var steady = if @keeps_beat { some(beat.pulse) } else { none }
   if @demonstration?.lesson_at(@show.dance.time) is some(lesson) {
     @hold = lesson.hold
-    @pulse = lesson.pulse
+    steady = lesson.pulse
   } else {
     stop_showing()
   }
+
+  take_in(advance_aloud(edit @show, @hold, milliseconds, steady))
 }
 
 // The speaker got just the knocks that were made between these two moments of the dance.

@@ -33,6 +33,6 @@ fn advice() -> Text {
   }
 
   step = performance.practicing else return ""
-  finger = lesson_for(step).pulse.finger
-  "Your turn: point at the ring, and drum {keys.letter(finger)}."
+  pulse = lesson_for(step).pulse
+  "Your turn: point at the ring, and drum {keys.letter(pulse.finger)} at {pulse.tempo} bpm."
 }

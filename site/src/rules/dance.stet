@@ -39,7 +39,9 @@ pub type Dance {
 
 pub fn Dance.new() -> Dance { Dance {} }
 
-pub fn Dance.is_at_rest(self, hold: Hold) -> Bool { hold == @held and @time - @last_played > resting_after }
+pub fn Dance.is_at_rest(self, hold: Hold) -> Bool {
+  hold == @held and @time - @last_played > resting_after
+}
 
 // A foot that rests or rattles on the plank is touching it, though it makes no knock.
 pub fn Dance.is_touching(self) -> Bool { contact.all.any(sole => @plank.touches(@doll.spot(sole))) }
