@@ -48,10 +48,7 @@ view Page() {
     <div class="instrument">
       <div id="proscenium">
         <Stage/>
-        <notation.Caption
-          latest={performance.recent.calls.last()}
-          now={performance.show.dance.time}
-        />
+        <notation.Caption runs={performance.runs} now={performance.show.dance.time}/>
         <Prompt/>
         <p id="stance">{performance.hold.description()}</p>
       </div>

@@ -1,7 +1,6 @@
 // His steps in writing: the caption on the stage, and the tape of footfalls under it.
-import ./performance { memory }
 import ./progress
-import ./rules/caller { Call }
+import ./rules/captions { Run }
 import ./rules/skeleton { Side }
 import ./rules/steps { Motion, Step, pattern }
 import ./rules/transcript { Transcript }
@@ -37,22 +36,29 @@ pub view Pattern(step: Step) {
   </span>
 }
 
-pub view Caption(latest: Call?, now: Int) {
-  <div id="caption" role="status">
-    if latest is some(call) {
-      left = F64(call.end() + memory - now)
-      <div key={call.end()} style.opacity={min(left / fading_milliseconds, 1.0)}>
-        <strong>"{call.step.title}!"</strong>
-        if progress.discovery == call { <em>"New step"</em> }
-        <p aria-hidden="true">
-          for i, move in call.moves key i {
-            <span class={move.side.name}>{in_words(move.side, move.motion)}</span>
-          }
-        </p>
-      </div>
+// `runs` is newest first.
+pub view Caption(runs: [Run], now: Int) {
+  <div id="caption">
+    <div role="status">
+      if runs.first() is some(run) {
+        <div class="latest" key={run.first} style.opacity={opacity(run, now)}>
+          <strong>{run.title(mark: "!")}</strong>
+          if progress.discovery == run.latest { <em>"New step"</em> }
+          <p aria-hidden="true">
+            for i, move in run.latest.moves key i {
+              <span class={move.side.name}>{in_words(move.side, move.motion)}</span>
+            }
+          </p>
+        </div>
+      }
+    </div>
+    for run in runs[min(1, runs.size)..] {
+      <small style.opacity={opacity(run, now)}>{run.title()}</small>
     }
   </div>
 }
+
+fn opacity(run: Run, now: Int) -> F64 { min(F64(run.time_left(now)) / fading_milliseconds, 1.0) }
 
 pub view Tape(transcript: Transcript) {
   <div id="tape">

@@ -32,7 +32,8 @@ test "each caption spells out its step's pattern, and is the last step on the ta
   var seen = Set<Text>()
   for beat in 0..40 {
     drum(tab, beat)
-    [name] = tab.texts(css("#caption strong")) else continue
+    [title] = tab.texts(css("#caption strong")) else continue
+    name = if title.cut_text(" ×") is (step, some(_)) { "{step}!" } else { title }
     words = tab.texts(css("#caption span")).join(", ")
     expect meanings.has((name, words)) or meanings.has((name, mirrored(words)))
     expect tab.texts(css("#tape small")).last() == name.strip_suffix("!")
@@ -41,6 +42,49 @@ test "each caption spells out its step's pattern, and is the last step on the ta
 
   expect seen.size >= 3
   expect becomes_true(8s, () => tab.count(css("#caption strong")) == 0)
+}
+
+// The captions that are due for these steps, each of which has the frame that it was first seen in.
+fn captions_for(steps: [(Text, Int)], frame: Int, lifetime: Int) -> List<Text> {
+  var runs = List<(Text, Int, Int)>()
+  for (name, seen) in steps {
+    var count = 1
+    if runs.last() is some((earlier, times, end)) and earlier == name and seen - end <= lifetime {
+      count += times
+      _ = runs.pop()
+    }
+
+    runs.push((name, count, seen))
+  }
+
+  var titles = List<Text>()
+  for (name, count, end) in reverse runs {
+    if titles.size == 3 or frame - end >= lifetime { break }
+    titles.push(
+      if count > 1 { "{name} ×{count}" } else if titles.is_empty() { "{name}!" } else { name }
+    )
+  }
+
+  titles
+}
+
+test "in every frame, the captions are the latest three runs of the steps on the tape" {
+  set_time_limit(120s)
+  tab = open_tab("/")
+  tab.set_frame_rate(20)
+  for _ in 0..3 { tab.press("up") }
+  var steps = List<(Text, Int)>(), seen = Set<Text>(), most = 0
+  for frame in 0..160 {
+    if frame < 70 and frame % 8 == 0 { tab.press("s") }
+    wait(50ms)
+    for name in tab.texts(css("#tape small"))[steps.size..] { steps.push((name, frame)) }
+    shown = tab.texts(css("#caption strong, #caption small"))
+    expect shown == captions_for(steps, frame, 40)
+    for title in shown { seen.add(title) }
+    most = max(most, shown.size)
+  }
+
+  expect most == 3 and seen.has("Toe shuffle ×2") and tab.count(css("#caption strong")) == 0
 }
 
 test "the tape lists the footfalls that were heard, in order" {

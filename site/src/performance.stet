@@ -4,6 +4,7 @@ import ./band
 import ./beat
 import ./progress
 import ./rules/caller { Call }
+import ./rules/captions { Captions }
 import ./rules/contact { Tap }
 import ./rules/dance { Dance }
 import ./rules/hold { Hold }
@@ -16,14 +17,17 @@ import ./speaker { Speaker }
 // A hidden tab gets no frames, so a long gap between two counts as only this many milliseconds.
 const longest_frame = 50
 
-// How many milliseconds an event stays recent, which is how long a caption shows.
-pub const memory = 2000
+// How many milliseconds an event stays recent.
+const memory = 2000
 
 pub var show = Show()
 pub var hold = Hold {}
 pub var recent = Events {}
 pub var transcript = Transcript()
 pub var keeps_beat = false
+
+var captions = Captions()
+pub live runs = @captions.runs_at(@show.dance.time)
 
 var demonstration: Demonstration? = none
 pub live showing = @demonstration?.number
@@ -140,6 +144,7 @@ fn take_in(events: Events) {
 }
 
 fn acknowledge(call: Call) {
+  @captions.hear(call)
   if edit @demonstration is some(demonstration) { demonstration.notice(call.step) }
   since = @turn_start else return
   if call.start() < since { return }

@@ -5,7 +5,7 @@ import ./performance
 import ./rules/lessons { lesson_for }
 
 pub view Prompt() {
-  if not performance.has_begun and performance.recent.calls.is_empty() {
+  if not performance.has_begun and performance.runs.is_empty() {
     <div class="welcome">
       <p>"Tap the plank," <br/> "and he'll dance."</p>
     </div>
