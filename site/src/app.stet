@@ -48,6 +48,7 @@ view Page() {
     <div class="instrument">
       <div id="proscenium">
         <Stage/>
+        <notation.Discoveries steps={performance.new_steps}/>
         <notation.Caption runs={performance.runs} now={performance.show.dance.time}/>
         <Prompt/>
         <p id="stance">{performance.hold.description()}</p>

@@ -85,20 +85,23 @@ test "whenever the player takes over, the book gets just the steps that begin af
   expect_only_own_steps(100ms * each(0..10))
 }
 
-test "a step is called new only the first time" {
+test "a step is called new only the first time, and then for two full seconds" {
   set_time_limit(120s)
-  tab = open_tab("/")
+  tab = open_with(`{"counts":{"toe_shuffle":1}}`)
+  tab.set_frame_rate(20)
   tab.click("Keep the beat")
-  var answers = Set<Bool>()
-  for _ in 0..40 {
-    wait(300ms)
-    [caption] = tab.texts(css("#caption strong")) else continue
-    is_first = tab.texts(css("h4")).has(caption.replace("!", "×1"))
-    expect tab.is_visible("New step") == is_first
-    answers.add(is_first)
+  var first_seen = Map<Text, Int>(), counts = Set<Int>()
+  for frame in 0..240 {
+    wait(50ms)
+    for name in tab.texts(css("#tape small")) { _ = first_seen.get_or_insert(name, frame) }
+    names =
+      first_seen.keys().filter(name => name != "Toe shuffle" and frame - first_seen[name] < 40)
+    expect tab.texts(css("#discoveries b")) == names
+    expect tab.is_visible("New step") == not names.is_empty()
+    counts.add(names.size)
   }
 
-  expect answers.size == 2
+  expect first_seen.has("Toe shuffle") and counts.has(0) and counts.has(2)
 }
 
 test "a full book says so, and is cleared only once that's confirmed" {

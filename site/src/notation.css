@@ -26,10 +26,15 @@
 #caption { position: absolute; top: 6cqw; left: 4cqw; display: grid; justify-items: start; white-space: nowrap; pointer-events: none; text-shadow: 0 2px 6px #000a }
 #caption .latest { transform-origin: left center; animation: announce 0.18s ease-out }
 #caption strong { font: italic 700 6cqw / 1.1 var(--font-heading) }
-#caption em { position: absolute; bottom: 100%; left: 0; padding: 0 1cqw; border-radius: 4px; background: #c2362b; font: 700 max(0.65rem, 1.6cqw) / 1.6 var(--font-sans); text-shadow: none; rotate: -3deg }
 #caption p { margin: 0; display: flex; gap: 1.8cqw; font-size: max(0.7rem, 1.9cqw); font-weight: 600 }
-#caption small { margin-top: 0.4cqw; padding: 0 0.4em; border-radius: 4px; background: #0c1512b0; color: inherit; font: italic 700 max(0.75rem, 2.4cqw) / 1.25 var(--font-heading) }
+#caption small { margin-top: 0.4cqw; padding: 0 0.4em; border-radius: 4px; background: #0c1512b0; color: inherit; font: italic 700 max(0.7rem, 2.4cqw) / 1.25 var(--font-heading) }
 #caption span, .legend span { color: var(--foot, var(--faint)) }
+
+/* If there are too many for one line, the rest go to the right of the caption. */
+#discoveries { position: absolute; top: 2cqw; left: 4cqw; right: 1cqw; width: fit-content; margin: 0; display: flex; flex-wrap: wrap; justify-content: flex-end; gap: 2px; font: 700 max(0.65rem, 1.9cqw) / 1.5 var(--font-sans); pointer-events: none }
+#discoveries > * { padding: 0 0.4em; border-radius: 4px; font: inherit }
+#discoveries em { background: #c2362b }
+#discoveries b { background: var(--cream); color: #33200f }
 
 @keyframes announce {
   from { scale: 0.9 }
@@ -57,7 +62,8 @@ li.named { padding-inline: 7px; border-radius: 8px; background: var(--edge); opa
 li small { color: var(--cream); font-size: 12px; line-height: 1.3 }
 
 @media (max-width: 40rem) {
-  #caption { top: 5.5cqw; left: 2.5cqw }
+  #discoveries { top: 1cqw; left: 2.5cqw }
+  #caption { top: 6.5cqw; left: 2.5cqw }
   #caption strong { font-size: 6.6cqw }
   #caption p { line-height: 1.3 }
 }

@@ -1,5 +1,4 @@
 // His steps in writing: the caption on the stage, and the tape of footfalls under it.
-import ./progress
 import ./rules/captions { Run }
 import ./rules/skeleton { Side }
 import ./rules/steps { Motion, Step, pattern }
@@ -43,7 +42,6 @@ pub view Caption(runs: [Run], now: Int) {
       if runs.first() is some(run) {
         <div class="latest" key={run.first} style.opacity={opacity(run, now)}>
           <strong>{run.title(mark: "!")}</strong>
-          if progress.discovery == run.latest { <em>"New step"</em> }
           <p aria-hidden="true">
             for i, move in run.latest.moves key i {
               <span class={move.side.name}>{in_words(move.side, move.motion)}</span>
@@ -59,6 +57,13 @@ pub view Caption(runs: [Run], now: Int) {
 }
 
 fn opacity(run: Run, now: Int) -> F64 { min(F64(run.time_left(now)) / fading_milliseconds, 1.0) }
+
+pub view Discoveries(steps: [Step]) {
+  <p id="discoveries" role="status">
+    if not steps.is_empty() { <em>"New step"</em> }
+    for step in steps { <b>{step.title}</b> }
+  </p>
+}
 
 pub view Tape(transcript: Transcript) {
   <div id="tape">

@@ -28,6 +28,7 @@ pub var keeps_beat = false
 
 var captions = Captions()
 pub live runs = @captions.runs_at(@show.dance.time)
+pub live new_steps = @captions.new_steps_at(@show.dance.time)
 
 var demonstration: Demonstration? = none
 pub live showing = @demonstration?.number
@@ -148,6 +149,6 @@ fn acknowledge(call: Call) {
   if edit @demonstration is some(demonstration) { demonstration.notice(call.step) }
   since = @turn_start else return
   if call.start() < since { return }
-  progress.credit(call)
+  if progress.credit(call) { @captions.discover(call.step, @show.dance.time) }
   if @practicing == call.step { @practicing = none }
 }

@@ -6,13 +6,12 @@ import ./rules/tally { Tally }
 live saved = storage.slot("plank-doll.tally", Tally {})
 pub live tally = @saved.value
 
-// The latest step that the player had never danced before.
-pub var discovery: Call? = none
-
-pub fn credit(call: Call) {
+// Returns true if the player had never danced this step before.
+pub fn credit(call: Call) -> Bool {
   step = call.step
-  if @tally.count(step) == 0 { @discovery = call }
+  is_new = @tally.count(step) == 0
   @saved.change(it => it.add(step))
+  is_new
 }
 
 pub fn clear() { @saved.set(Tally {}) }

@@ -1,11 +1,15 @@
 // What the stage says of his latest steps, with each step's repeats gathered into a run.
 import ./caller { Call }
+import ./steps { Step }
 
 // A run stays this many milliseconds after its last step, and the same step can carry it on.
 const run_lifetime = 2000
 
 // The latest run, and the two before it.
 const most_runs = 3
+
+// A first discovery is shown for this many milliseconds, whatever follows it.
+const discovery_lifetime = 2000
 
 // One step, danced `count` times over. `first` says how many steps came before the run.
 pub data Run { key first: Int, count: Int, latest: Call }
@@ -18,9 +22,12 @@ pub fn Run.title(self, mark: Str = "") -> Text {
   if @count == 1 { "{name}{mark}" } else { "{name} ×{@count.with_commas()}" }
 }
 
-// `runs` is newest first.
+data Discovery { step: Step, shown_at: Int }
+
+// `runs` is newest first, and `discoveries` oldest first.
 pub type Captions {
   runs: List<Run> = [],
+  discoveries: List<Discovery> = [],
 
   // Every call so far, which only proofs keep.
   calls: ProofOnly<List<Call>> = proof_only([]),
@@ -51,7 +58,7 @@ spec fn is_whole_run(calls: [Call], run: Run) -> Bool {
 pub fn Captions.new() -> Captions { Captions {} }
 
 pub fn Captions.hear(edit self, call: Call) {
-  claim @calls == old @calls + [call]
+  claim @calls == old @calls + [call] and @discoveries == old @discoveries
 
   if @runs.first() is some(run)
       and run.latest.step == call.step
@@ -70,4 +77,24 @@ pub fn Captions.runs_at(self, now: Int) -> List<Run> {
   claim result == @runs.filter(run => now - run.latest.end() <= 2000)
 
   @runs.filter(run => run.time_left(now) >= 0)
+}
+
+// `now` is when it's first drawn, which is up to a frame after the step ended.
+pub fn Captions.discover(edit self, step: Step, now: Int) {
+  claim @discoveries
+    == (old @discoveries).filter(found => found.step != step) + [Discovery { step, shown_at: now }]
+  claim identical(self, Captions { ..old self, discoveries: @discoveries })
+
+  // A step is discovered again once the book has been cleared.
+  @discoveries.retain(found => found.step != step)
+  @discoveries.push(Discovery { step, shown_at: now })
+}
+
+pub fn Captions.new_steps_at(self, now: Int) -> List<Step> {
+  claim every step: Step {
+    result.has(step)
+      == any found in @discoveries { found.step == step and now < found.shown_at + 2000 }
+  }
+
+  @discoveries.filter(found => now - found.shown_at < discovery_lifetime).map(found => found.step)
 }

@@ -1,5 +1,5 @@
 import ./caller { Caller }
-import ./steps { Move, Step, pattern }
+import ./steps { Move, pattern }
 
 // The call for a step that's danced all at once.
 fn danced(step: Step, time: Int) -> Call {
@@ -48,4 +48,22 @@ test "a repeat carries on its run for just two seconds, and the run keeps its ke
 test "only the two runs before the latest stay, even when all end in one millisecond" {
   captions = after([(:mule_kick, 5), (:cramp_roll, 5), (:heel_kick, 5), (:slap_kick, 5)])
   expect titles(captions, 5) == ["Slap kick", "Heel kick", "Cramp roll"]
+}
+
+test "a discovery stays for two full seconds, whatever follows it" {
+  var captions = after([(:cramp_roll, 0)])
+  captions.discover(:cramp_roll, 0)
+  for i, step in [Step.toe_shuffle, :heel_kick, :mule_kick, :rocking_roll] {
+    captions.hear(danced(step, 400 * (i + 1)))
+  }
+
+  expect captions.new_steps_at(1700) == [:cramp_roll]
+  expect titles(captions, 1700) == ["Rocking roll", "Mule kick", "Heel kick"]
+
+  captions.discover(:slap_kick, 1800)
+  expect captions.new_steps_at(1999) == [:cramp_roll, :slap_kick]
+  expect captions.new_steps_at(2000) == [:slap_kick] and captions.new_steps_at(3800).is_empty()
+
+  captions.discover(:cramp_roll, 3000)
+  expect captions.new_steps_at(3000) == [:slap_kick, :cramp_roll]
 }
