@@ -1,5 +1,5 @@
 // These tests use the browser's real Web Audio.
-import test_tabs { becomes_true, css, open_blank_tab, open_tab }
+import test_tabs { BoundingBox, BrowserTab, becomes_true, css, open_blank_tab, open_tab, wait }
 
 with test_tabs
 
@@ -36,4 +36,39 @@ test "in a small window, the words on the stage stay apart" {
   expect becomes_true(1s, () => tab.is_visible("Knees bent, leaning forward"))
   tab.click("Stop")
   expect not tab.bounding_box(css("#prompt p")).overlaps(tab.bounding_box(css("#stance")))
+}
+
+fn open_phone(width: Int, height: Int) -> BrowserTab {
+  tab = open_blank_tab()
+  tab.add_touch_screen()
+  tab.resize(width, height)
+  tab.visit("/")
+  tab.set_frame_rate(20)
+  tab
+}
+
+// Every match is wholly in the window, and the page hasn't been scrolled.
+fn expect_in_view(tab: BrowserTab, selector: Str, width: Int, height: Int) {
+  expect tab.bounding_box(css("html")).y == 0.0
+  for box in tab.bounding_boxes(css(selector)) {
+    expect 0.0 <= box.x and box.x + box.width <= F64(width)
+    expect 0.0 <= box.y and box.y + box.height <= F64(height)
+  }
+}
+
+test "on a phone held sideways, each pad makes him strike the plank, all in view" {
+  set_time_limit(120s)
+  (width, height) = each((844, 390), (667, 375))
+  tab = open_phone(width, height)
+  expect_in_view(tab, "#stage, #doll, .pad", width, height)
+  wait(3s)
+  for pad in ["Tick", "Pat", "Rap", "Thump"] {
+    before = tab.count(css("#tape .mark"))
+    tab.tap(pad)
+    wait(400ms)
+    expect tab.count(css("#tape .mark")) > before
+  }
+
+  expect tab.is_visible(css("#caption strong"))
+  expect_in_view(tab, "#stage, #doll, #caption, .pad", width, height)
 }
