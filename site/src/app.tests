@@ -72,3 +72,23 @@ test "on a phone held sideways, each pad makes him strike the plank, all in view
   expect tab.is_visible(css("#caption strong"))
   expect_in_view(tab, "#stage, #doll, #caption, .pad", width, height)
 }
+
+const phones = [(320, 568), (360, 640), (375, 667), (360, 800), (390, 844), (430, 932), (480, 1040)]
+
+test "on any phone, either way up, the stage and big enough pads are in view together" {
+  set_time_limit(120s)
+  tab = open_phone(390, 800)
+  for (short, long) in phones {
+    // The browser's own bars may take some of the height.
+    for (width, height) in [(short, long), (long, short), (long, short - 60)] {
+      tab.resize(width, height)
+      expect_in_view(tab, "#proscenium, #doll, .pad", width, height)
+      expect not tab.overflows_horizontally(css("html"))
+      stage = tab.bounding_box(css("#proscenium"))
+      expect stage.width > 0.85 * F64(width) or stage.height > 0.85 * F64(height)
+      for pad in tab.bounding_boxes(css(".pad")) {
+        expect pad.width >= 44.0 and pad.height >= 44.0 and not pad.overlaps(stage)
+      }
+    }
+  }
+}
