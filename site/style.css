@@ -51,11 +51,22 @@ button svg { fill: currentColor }
   #tape { order: 1 }
 }
 
-/* On a phone the stage is cropped to the hands and the doll, so that he can be larger. */
-@media (max-width: 40rem) {
+/* On an upright phone the stage is cropped to the hands and the doll, so that he can be larger. */
+@media (max-width: 40rem) and ((orientation: portrait) or (height > 32rem)) {
   h1 { font-size: 1.6rem }
   #stage { width: 135%; max-width: none; margin-left: -27% }
   #stance { bottom: 3.3rem }
+}
+
+/* On a phone held sideways, the pads are beside the stage. A finger on either can't scroll the
+   page, so they leave a strip below them that can. */
+@media (orientation: landscape) and (max-height: 32rem) {
+  main { grid-template-columns: minmax(0, 1fr); padding: 8px }
+  main > header, main > aside { order: 1 }
+  .instrument { grid-template-columns: minmax(3.5rem, 14rem) min(86svh * 1000 / 640, 100% - 4.5rem); justify-content: center }
+  #proscenium { grid-area: 1 / 2 }
+  .controls { display: contents }
+  #tape { grid-column: 1 / -1; order: 1 }
 }
 
 @media (pointer: coarse) {

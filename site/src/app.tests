@@ -71,6 +71,13 @@ test "on a phone held sideways, each pad makes him strike the plank, all in view
 
   expect tab.is_visible(css("#caption strong"))
   expect_in_view(tab, "#stage, #doll, #caption, .pad", width, height)
+
+  // A swipe up from beside the switches reaches the rest of the page.
+  expect_in_view(tab, ".options", width, height)
+  tab.finger_down(css(".options"), 600.0, 10.0)
+  tab.finger_move(css(".options"), 600.0, -200.0)
+  tab.finger_up()
+  expect tab.bounding_box(css("html")).y < -100.0
 }
 
 const phones = [(320, 568), (360, 640), (375, 667), (360, 800), (390, 844), (430, 932), (480, 1040)]

@@ -35,3 +35,10 @@
 @media (pointer: coarse) {
   .pad { flex-direction: column; min-height: 72px }
 }
+
+/* Beside the stage, the pads are two by two if there's room, and otherwise in a column. */
+@media (orientation: landscape) and (max-height: 32rem) {
+  .pads { grid-area: 1 / 1; grid-template-columns: repeat(auto-fit, minmax(min(5rem, 100%), 1fr)); gap: 8px; padding-bottom: 4px }
+  .pad { flex-direction: column; min-height: 44px; font-size: 0.85rem; line-height: 1.2 }
+  .options { grid-column: 1 / -1 }
+}

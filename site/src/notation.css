@@ -61,7 +61,7 @@ li { flex: none; display: grid; align-content: start; justify-items: center; gap
 li.named { padding-inline: 7px; border-radius: 8px; background: var(--edge); opacity: 1 }
 li small { color: var(--cream); font-size: 12px; line-height: 1.3 }
 
-@media (max-width: 40rem) {
+@media (max-width: 40rem) and ((orientation: portrait) or (height > 32rem)) {
   #discoveries { top: 1cqw; left: 2.5cqw }
   #caption { top: 6.5cqw; left: 2.5cqw }
   #caption strong { font-size: 6.6cqw }

@@ -7,7 +7,11 @@ p { margin: 0; text-shadow: 0 2px 6px #000a }
 #prompt p { line-height: 1.25 }
 button { flex: none; pointer-events: auto }
 
-@media (max-width: 40rem) {
+@media (max-width: 40rem) and ((orientation: portrait) or (height > 32rem)) {
   .welcome { top: 9cqw; font-size: 6.4cqw }
   #prompt { position: static; gap: 10px; height: 3.25rem; padding: 0 8px; background: var(--panel); font-size: 0.8rem }
+}
+
+@media (orientation: landscape) and (max-height: 32rem) {
+  #prompt { left: 1cqw }
 }
