@@ -99,3 +99,12 @@ test "on any phone, either way up, the stage and big enough pads are in view tog
     }
   }
 }
+
+test "the first screen has the stage, the pads, the switches, and the tape with its whole legend" {
+  (width, height) = each((390, 800), (1366, 768))
+  tab = if width < height { open_phone(width, height) } else { open_tab("/") }
+  tab.resize(width, height)
+  expect_in_view(tab, "#proscenium, .pad, .options, #tape, .legend span", width, height)
+  expect tab.texts(css(".legend span"))
+    == ["Left foot", "H heel", "→ foot flying forward", "Right foot", "T toe", "← foot flying back"]
+}

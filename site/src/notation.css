@@ -15,8 +15,8 @@
 
 .mark.heel { border-radius: 4px }
 .mark.fly_front, .mark.fly_back { background: none; color: var(--foot); font-size: 20px }
-.mark.fly_front { rotate: -45deg }
-.mark.fly_back { rotate: 45deg }
+.fly_front { rotate: -45deg }
+.fly_back { rotate: 45deg }
 
 /* The feet differ in height as well as in color. */
 .mark.left { translate: 0 -2px }
@@ -42,8 +42,9 @@
 }
 
 #tape { display: flex; align-items: center; gap: 8px; padding: 0 12px; border-radius: 10px; background: var(--panel) }
-.legend { margin: 0; display: grid; grid-template-columns: auto auto; gap: 0 12px; font-size: 0.8rem; white-space: nowrap }
-.legend b { color: var(--cream) }
+.legend { margin: 0; display: grid; grid-template-columns: auto auto auto; gap: 0 12px; font-size: 0.8rem; white-space: nowrap }
+.legend b { display: inline-block; color: var(--cream) }
+.legend .fly_front, .legend .fly_back { scale: 1.5 }
 
 ol {
   flex: 1;
@@ -66,6 +67,8 @@ li small { color: var(--cream); font-size: 12px; line-height: 1.3 }
   #caption { top: 6.5cqw; left: 2.5cqw }
   #caption strong { font-size: 6.6cqw }
   #caption p { line-height: 1.3 }
+  #tape { flex-direction: column-reverse; gap: 0; padding-bottom: 6px }
+  ol { flex: none; width: 100% }
 }
 
 @media (prefers-reduced-motion: reduce) {

@@ -70,8 +70,10 @@ pub view Tape(transcript: Transcript) {
     <p class="legend">
       <span class="left">"Left foot"</span>
       <span><b>"H"</b> " heel"</span>
+      <span><b class="fly_front">{symbol(:fly_front)}</b> " foot flying forward"</span>
       <span class="right">"Right foot"</span>
       <span><b>"T"</b> " toe"</span>
+      <span><b class="fly_back">{symbol(:fly_back)}</b> " foot flying back"</span>
     </p>
     <ol aria-label="His latest footfalls">
       for entry in transcript.entries {
