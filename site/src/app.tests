@@ -108,3 +108,32 @@ test "the first screen has the stage, the pads, the switches, and the tape with 
   expect tab.texts(css(".legend span"))
     == ["Left foot", "H heel", "→ foot flying forward", "Right foot", "T toe", "← foot flying back"]
 }
+
+fn boxes(tab: BrowserTab, selector: Str) -> List<BoundingBox> {
+  if tab.count(css(selector)) == 0 { [] } else { tab.bounding_boxes(css(selector)) }
+}
+
+test "through a wild dance, no caption is anywhere that a foot goes, or on a control" {
+  set_time_limit(180s)
+  (width, height) = each((360, 700), (667, 375), (1366, 768))
+  tab = open_phone(width, height)
+  var words = List<BoundingBox>(), uncovered = boxes(tab, "button, input"), most_runs = 0
+  for beat in 0..36 {
+    if beat % 12 == 0 {
+      (x, y) = [(645.0, 300.0), (430.0, 430.0), (880.0, 470.0)][beat / 12]
+      tab.point_at(css("#stage"), x, y)
+    }
+
+    tab.press("f")
+    for _ in 0..2 {
+      wait(150ms)
+      words += boxes(tab, "#caption strong, #caption span, #caption small, #discoveries *")
+      uncovered += boxes(tab, ".leg .tip")
+    }
+
+    most_runs = max(most_runs, tab.count(css("#caption strong, #caption small")))
+  }
+
+  expect most_runs == 3 and not tab.is_visible("0 of 9 danced")
+  expect not words.any(word => uncovered.any(box => box.overlaps(word)))
+}
