@@ -32,6 +32,15 @@ spec fn ends_in(moves: [Move], run: [Move]) -> Bool {
 
 pub fn Caller.new() -> Caller { Caller {} }
 
+// No move that he has heard so far can be part of a later step, as `hear` claims.
+pub spec fn Caller.is_fresh(self) -> Bool { @unnamed.is_empty() }
+
+pub fn Caller.start_afresh(edit self) {
+  claim @is_fresh() and @moves == old @moves and @calls == old @calls
+
+  @unnamed = []
+}
+
 pub fn Caller.hear(edit self, move: Move) -> Call? {
   spec heard = old @unnamed + [move]
 

@@ -39,6 +39,30 @@ pub type Dance {
 
 pub fn Dance.new() -> Dance { Dance {} }
 
+// Everything that decides how he and the plank go on from a tap.
+pub type Snapshot { doll: Doll, plank: Plank, held: Hold, is_lifted: [Bool; 4], last_gaps: [F64; 4] }
+
+pub fn Snapshot.hold(self) -> Hold { @held }
+
+pub fn Dance.snapshot(self) -> Snapshot {
+  Snapshot {
+    doll: @doll,
+    plank: @plank,
+    held: @held,
+    is_lifted: @is_lifted,
+    last_gaps: @last_gaps,
+  }
+}
+
+// The clock runs on. The soles' memory comes back with them, so the jump isn't taken for a landing.
+pub fn Dance.jump_to(edit self, snapshot: Snapshot) {
+  claim identical(@snapshot(), snapshot) and @last_played == @time
+  claim @time == old @time and identical(@history, old @history)
+
+  Snapshot { doll, plank, held, is_lifted, last_gaps } = snapshot
+  self = Dance { ..self, doll, plank, held, is_lifted, last_gaps, last_played: @time }
+}
+
 pub fn Dance.is_at_rest(self, hold: Hold) -> Bool {
   hold == @held and @time - @last_played > resting_after
 }

@@ -1,7 +1,7 @@
 // The whole performance: the dance, and the caller who watches it.
 import ./caller { Call, Caller, is_run_of }
 import ./contact { Contact, Tap }
-import ./dance { Dance, is_in_landing_order }
+import ./dance { Dance, Snapshot, is_in_landing_order }
 import ./hold { Hold }
 import ./plank { Knock }
 import ./skeleton { Chain, Side }
@@ -77,6 +77,29 @@ spec fn is_in_order(moves: [Move]) -> Bool {
 }
 
 pub fn Show.new() -> Show { Show {} }
+
+// How things stood as a recording began.
+pub type Opening { pub readonly dance: Snapshot, is_flying: [Bool; 2] }
+
+pub fn Show.opening(self) -> Opening { Opening { dance: @dance.snapshot(), is_flying: @is_flying } }
+
+// No step will be made of moves from both sides of this moment.
+pub fn Show.start_afresh(edit self) {
+  claim @caller.is_fresh() and identical(self, Show { ..old self, caller: @caller })
+
+  @caller.start_afresh()
+}
+
+// Puts him and the plank back as they were, with no knock, and starts afresh from there.
+pub fn Show.jump_to(edit self, opening: Opening) {
+  claim identical(@opening(), opening) and @caller.is_fresh()
+  claim @dance.time == old @dance.time and identical(@dance.history, old @dance.history)
+
+  @dance.jump_to(opening.dance)
+  @is_flying = opening.is_flying
+  @unmet_tap = none
+  @start_afresh()
+}
 
 pub fn Show.has_missed_a_tap(self) -> Bool {
   @unmet_tap is some(time) and @dance.time - time >= missing_after

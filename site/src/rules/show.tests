@@ -167,3 +167,66 @@ test "however time is cut into frames, a kept beat gives the knocks of a bare da
 
   expect heard == made and made.size > 15
 }
+
+// A show that has been played like this for a while.
+pub fn played(hold: Hold, pulse: Pulse?, milliseconds: Int) -> Show {
+  var show = Show()
+  _ = show.advance(hold, milliseconds, pulse: pulse)
+  show
+}
+
+// All that was heard and seen, with each moment counted from `start`.
+pub fn account(events: Events, start: Int) -> List<Text> {
+  events.knocks.map(knock => {
+    source = match knock.source {
+      :hand(finger) => "{finger.name}"
+      :foot(sole) => "{sole.side.name} {sole.part.name}"
+    }
+
+    "{knock.time - start}: {source} at {knock.x}, force {knock.force}"
+  })
+    + events.moves.map(move => "{move.time - start}: {move.side.name} {move.motion.name}")
+    + events.calls.map(call => "{call.start() - start} to {call.end() - start}: {call.step.name}")
+}
+
+fn account_of_a_thump(edit show: Show, hold: Hold) -> List<Text> {
+  start = show.dance.time
+  var events = show.tap(:thump)
+  events.add(show.advance(hold, 600))
+  account(events, start)
+}
+
+test "put back at any moment of a wild dance, he goes on as he did, whatever he was doing" {
+  set_time_limit(120s)
+  (hold, pulse) = (Hold { height: -40, lean: -80 }, Pulse { finger: :thump, tempo: 180 })
+  other = each(played(Hold { height: 100 }, none, 6000), played(Hold { lean: 90 }, pulse, 1234))
+  var wild = Show()
+  for _ in 0..60 {
+    _ = wild.advance(hold, 37, pulse: pulse)
+    var first = copy wild, second = copy other
+    first.start_afresh()
+    second.jump_to(wild.opening())
+    expect account_of_a_thump(edit second, hold) == account_of_a_thump(edit first, hold)
+  }
+}
+
+test "the jump from high in the air down to the plank makes no knock" {
+  var show = played(Hold { height: 100 }, none, 2000)
+  show.jump_to(played(Hold {}, none, 6000).opening())
+  expect show.advance(Hold {}, 6000).knocks.is_empty() and show.dance.is_touching()
+}
+
+test "a step that's under way when he starts afresh is never named" {
+  pulse = Pulse { finger: :rap, tempo: 150 }
+  var show = Show(), spanning = 0
+  for _ in 0..100 {
+    _ = show.advance(Hold {}, 70, pulse: pulse)
+    var fresh = copy show, unbroken = copy show
+    fresh.start_afresh()
+    now = show.dance.time
+    expect fresh.advance(Hold {}, 400).calls.all(call => call.start() >= now)
+    spanning += unbroken.advance(Hold {}, 400).calls.count(call => call.start() < now)
+  }
+
+  expect spanning > 5
+}
