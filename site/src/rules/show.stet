@@ -159,7 +159,7 @@ pub fn Show.advance(edit self, hold: Hold, milliseconds: Int, pulse: Pulse? = no
   events
 }
 
-fn Show.is_due(self, pulse: Pulse) -> Bool {
+pub fn Show.is_due(self, pulse: Pulse) -> Bool {
   latest = @last_tap else return true
   @dance.time - latest >= pulse.period()
 }

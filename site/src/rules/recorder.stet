@@ -1,0 +1,61 @@
+// The player's taps and time pass through the recorder on their way to the show.
+import ./contact { Tap }
+import ./hold { Hold }
+import ./recording { Recording }
+import ./show { Events, Pulse, Show }
+
+// A recording ends by itself at this many milliseconds, or once he's been left alone for this many.
+const longest_recording = 120000
+const longest_lull = 5000
+
+// One that has ended by itself holds its recording until `stop` collects it.
+pub type Recorder = off | waiting | running(Recording) | ended(Recording)
+
+// Gives what was recorded, if there was a tap.
+pub fn Recorder.stop(edit self) -> Recording? {
+  match replace(edit self, :off) {
+    :off | :waiting => none
+    :running(made) | :ended(made) => made
+  }
+}
+
+pub fn Recorder.tap(edit self, edit show: Show, finger: Tap) -> Events {
+  if edit self is :running(made) {
+    made.add_tap(finger)
+  } else if self is :waiting {
+    show.start_afresh()
+    self = :running(Recording(show.opening(), finger))
+  }
+
+  show.tap(finger)
+}
+
+// This does what `Show.advance` does, but a recording may begin or end at any millisecond of it.
+pub fn Recorder.advance(
+  edit self,
+  edit show: Show,
+  hold: Hold,
+  milliseconds: Int,
+  pulse: Pulse? = none,
+) -> Events {
+  if self is :off { return show.advance(hold, milliseconds, pulse: pulse) }
+
+  var events = Events {}
+  for _ in 0..milliseconds {
+    if pulse is some(steady) and show.is_due(steady) { events.add(@tap(edit show, steady.finger)) }
+    events.add(@tick(edit show, hold))
+  }
+
+  events
+}
+
+fn Recorder.tick(edit self, edit show: Show, hold: Hold) -> Events {
+  events = show.advance(hold, 1)
+  if edit self is :running(made) {
+    made.add_moment(hold, events.calls.size)
+    lull = show.dance.time - show.dance.last_played
+    if made.length >= longest_recording or lull >= longest_lull { self = :ended(made) }
+  }
+
+  events
+}

@@ -1,0 +1,45 @@
+// A dance that can be danced again: how things stood at its first tap, and all that the player did.
+import ./contact { Tap }
+import ./hold { Hold }
+import ./show { Opening }
+
+// Each `at` is in milliseconds from the first tap.
+pub data Stroke { at: Int, finger: Tap }
+pub data Shift { at: Int, hold: Hold }
+
+// `shifts` are the moves of the stick, and `steps` is how many were named in its `length`.
+pub type Recording {
+  pub readonly opening: Opening,
+  pub readonly strokes: List<Stroke>,
+  shifts: List<Shift> = [],
+  pub readonly length: Int = 0,
+  pub readonly steps: Int = 0,
+}
+  claim @strokes.size > 0 and @strokes[0].at == 0
+  claim every stroke in @strokes { 0 <= stroke.at <= @length }
+  claim every shift in @shifts { 0 <= shift.at < @length }
+
+pub fn Recording.new(opening: Opening, finger: Tap) -> Recording {
+  Recording { opening, strokes: [Stroke { at: 0, finger }] }
+}
+
+pub fn Recording.add_tap(edit self, finger: Tap) { @strokes.push(Stroke { at: @length, finger }) }
+
+// One more millisecond has passed, in which he was held like this, and this many steps were named.
+pub fn Recording.add_moment(edit self, hold: Hold, steps: Int) {
+  if hold != @hold_at(@length) { @shifts.push(Shift { at: @length, hold }) }
+  @length += 1
+  @steps += steps
+}
+
+pub fn Recording.taps_at(self, moment: Int) -> List<Tap> {
+  @strokes.filter(stroke => stroke.at == moment).map(stroke => stroke.finger)
+}
+
+pub fn Recording.hold_at(self, moment: Int) -> Hold {
+  made = @shifts.partition_point(shift => shift.at <= moment)
+  if made == 0 { @opening.dance.hold() } else { @shifts[made - 1].hold }
+}
+
+// Such as "0:07", rounded down.
+pub fn Recording.duration(self) -> Text { "{@length / 60000}:{(@length / 1000 % 60).zero_pad(2)}" }
