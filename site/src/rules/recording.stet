@@ -3,6 +3,10 @@ import ./contact { Tap }
 import ./hold { Hold }
 import ./show { Opening }
 
+// A gap between taps that's shorter than this is no beat. With no others, the beat is the usual one.
+const shortest_beat = 100
+const usual_beat = 500
+
 // Each `at` is in milliseconds from the first tap.
 pub data Stroke { at: Int, finger: Tap }
 pub data Shift { at: Int, hold: Hold }
@@ -39,6 +43,16 @@ pub fn Recording.taps_at(self, moment: Int) -> List<Tap> {
 pub fn Recording.hold_at(self, moment: Int) -> Hold {
   made = @shifts.partition_point(shift => shift.at <= moment)
   if made == 0 { @opening.dance.hold() } else { @shifts[made - 1].hold }
+}
+
+// A round of a loop ends one beat after the last tap, wherever the recording ended.
+pub fn Recording.round_length(self) -> Int {
+  gaps = List
+    .filled_by(@strokes.size - 1, i => @strokes[i + 1].at - @strokes[i].at)
+    .filter(gap => gap >= shortest_beat)
+    .sorted()
+  beat = if gaps.is_empty() { usual_beat } else { gaps[gaps.size / 2] }
+  @strokes[@strokes.size - 1].at + beat
 }
 
 // Such as "0:07", rounded down.
