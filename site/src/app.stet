@@ -4,6 +4,7 @@ import ./band
 import ./beat
 import ./book { Book }
 import ./controls
+import ./dances { Dances }
 import ./keys
 import ./notation
 import ./performance
@@ -51,6 +52,7 @@ view Page() {
         <notation.Discoveries steps={performance.new_steps}/>
         <notation.Caption runs={performance.runs} now={performance.show.dance.time}/>
         <Prompt/>
+        <prompt.RecordingSign/>
         <p id="stance">{performance.hold.description()}</p>
       </div>
       <notation.Tape transcript={performance.transcript}/>
@@ -59,6 +61,7 @@ view Page() {
         <controls.Options/>
       </div>
     </div>
+    <Dances/>
     <Book/>
     <tooltips.Tooltips/>
   </main>

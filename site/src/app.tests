@@ -137,3 +137,40 @@ test "through a wild dance, no caption is anywhere that a foot goes, or on a con
   expect most_runs == 3 and not tab.is_visible("0 of 9 danced")
   expect not words.any(word => uncovered.any(box => box.overlaps(word)))
 }
+
+test "at each size, with no scrolling, he can be recorded from the pads, and the time is seen" {
+  set_time_limit(180s)
+  (width, height) = each((1366, 768), (390, 800), (844, 390), (667, 375))
+  tab = if width < 1000 { open_phone(width, height) } else { open_tab("/") }
+  tab.resize(width, height)
+  tab.set_frame_rate(20)
+
+  // On a phone held sideways, the tape has always been below the first screen.
+  wanted = "#proscenium, .pad, .options > *, #recording span"
+    + if height > 400 { ", #tape" } else { "" }
+  expect_in_view(tab, wanted, width, height)
+  pads = tab.bounding_boxes(css(".pad"))
+  tab.tap("Record")
+  expect tab.is_visible("Waiting for a tap")
+  expect_in_view(tab, wanted, width, height)
+  for pad in ["Thump", "Tick", "Rap"] {
+    tab.tap(pad)
+    wait(400ms)
+  }
+
+  expect tab.texts(css("#recording")) == ["Recording 0:01"]
+  expect_in_view(tab, wanted, width, height)
+  expect tab.bounding_boxes(css(".pad")) == pads and not tab.overflows_horizontally(css(".record"))
+  expect pads.all(pad => pad.width >= 44.0)
+  tab.tap("Stop recording")
+  expect tab.texts(css("#dances h3")) == ["Dance 1"]
+}
+
+test "on other laptops too, Record pushes no pad or switch off the first screen" {
+  set_time_limit(120s)
+  tab = open_tab("/")
+  for (width, height) in [(1366, 650), (1280, 720), (1280, 800), (1536, 730), (1920, 950)] {
+    tab.resize(width, height)
+    expect_in_view(tab, "#proscenium, .pad, .options > *, #tape", width, height)
+  }
+}

@@ -24,8 +24,17 @@
 .tempo input { width: 6rem }
 .tempo span { width: 4em; color: var(--faint); font-variant-numeric: tabular-nums }
 
+/* It's as wide as its longer label, so that the pads don't move when it's pressed. */
+.record { width: 8.5rem; min-height: 2rem; padding-inline: 0; white-space: nowrap }
+.record :global(svg) { color: #e5584b }
+
+/* On a wide screen the options stay beside the pads, in two lines if they have to. */
+@media (min-width: 65rem) {
+  .options { flex: 99 1 20rem; max-width: max-content; row-gap: 2px }
+}
+
 /* In a short window the pads shrink, so that the options fit beside them. */
-@media (min-width: 65rem) and (max-height: 48rem) {
+@media (min-width: 65rem) and (max-height: 56rem) {
   .pads { flex-basis: 11rem; gap: 4px }
   .pad { flex-direction: column; font-size: 0.7rem; line-height: 1.15 }
   .options { column-gap: 10px }
@@ -40,5 +49,7 @@
 @media (orientation: landscape) and (max-height: 32rem) {
   .pads { grid-area: 1 / 1; grid-template-columns: repeat(auto-fit, minmax(min(5rem, 100%), 1fr)); gap: 8px; padding-bottom: 4px }
   .pad { flex-direction: column; min-height: 44px; font-size: 0.85rem; line-height: 1.2 }
-  .options { grid-column: 1 / -1 }
+  .options { grid-column: 1 / -1; column-gap: 10px; font-size: 0.9rem }
+  .options label { font-size: inherit }
+  .tempo input { width: 4.5rem }
 }

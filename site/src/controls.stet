@@ -1,4 +1,5 @@
 // The buttons under the stage.
+import icons { Icon }
 import ./band
 import ./beat
 import ./keys
@@ -54,6 +55,10 @@ pub view Options() {
     </label>
     <Switch label="Tune" is_on={band.has_tune} on.flip={band.set_tune(value)}/>
     <Switch label="Sound" is_on={band.has_sound} on.flip={band.set_sound(value)}/>
+    <button class="record small" on.click={performance.toggle_recording()}>
+      <Icon name={if performance.is_recording { icons.square } else { icons.circle }}/>
+      if performance.is_recording { "Stop recording" } else { "Record" }
+    </button>
   </div>
 }
 

@@ -28,6 +28,11 @@ table finger_at(place: Str) -> Tap? {
   else                  => none
 }
 
+// A keyboard for another alphabet types no R, so there the key in its place will do.
+fn is_record_key(event: KeyEvent) -> Bool {
+  event.key is "r" | "R" or (event.code == "KeyR" and not event.key.is_ascii())
+}
+
 // A slider needs the arrow keys for itself, but the drumming keys should still work there.
 pub fn keep_arrows(event: KeyEvent) {
   if event.key.starts_with("Arrow") { event.stop_propagation() }
@@ -41,8 +46,15 @@ pub fn press(event: KeyEvent) {
     "ArrowLeft" => move_stick(0, -nudge)
     "ArrowRight" => move_stick(0, nudge)
     else => {
-      finger = finger_on(event.key.upper_ascii()) else finger_at(event.code) else return
-      if not event.repeat { performance.tap(finger) }
+      finger = finger_on(event.key.upper_ascii()) else finger_at(event.code)
+      if finger is none and not is_record_key(event) { return }
+      if not event.repeat {
+        if finger is some(drumming) {
+          performance.tap(drumming)
+        } else {
+          performance.toggle_recording()
+        }
+      }
     }
   }
 

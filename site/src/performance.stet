@@ -3,12 +3,14 @@ import tab as this_tab
 import ./band
 import ./beat
 import ./progress
+import ./repertoire
 import ./rules/caller { Call }
 import ./rules/captions { Captions }
 import ./rules/contact { Tap }
 import ./rules/dance { Dance }
 import ./rules/hold { Hold }
 import ./rules/lessons { Demonstration, Number }
+import ./rules/recorder { Recorder }
 import ./rules/show { Events, Pulse, Show, Tempo }
 import ./rules/steps { Step }
 import ./rules/transcript { Transcript }
@@ -34,6 +36,9 @@ var demonstration: Demonstration? = none
 pub live showing = @demonstration?.number
 live is_drumming = @keeps_beat or @demonstration is not none
 
+pub var recorder = Recorder.off
+pub live is_recording = @recorder is not :off
+
 pub live has_begun = @show.last_tap is not none
 
 // The step that was last demonstrated, until the player has danced it too.
@@ -46,7 +51,7 @@ var turn_start: Int? = 0
 pub fn tap(finger: Tap) {
   take_over()
   beat.set_finger(finger)
-  take_in(tap_aloud(edit @show, finger))
+  take_in(tap_aloud(edit @show, edit @recorder, finger))
 }
 
 pub fn set_keeps_beat(is_on: Bool) {
@@ -66,6 +71,7 @@ pub fn set_hold(wanted: Hold) {
 
 pub fn demonstrate(number: Number) {
   Speaker.wake()
+  stop_recording()
   @demonstration = Demonstration { number, start: @show.dance.time }
   @practicing = if number is :one_step(step) { step } else { none }
   band.from_the_top()
@@ -74,6 +80,16 @@ pub fn demonstrate(number: Number) {
 }
 
 pub fn stop_showing() { @demonstration = none }
+
+pub fn toggle_recording() {
+  if @is_recording { return stop_recording() }
+  stop_showing()
+  @recorder = :waiting
+}
+
+fn stop_recording() {
+  if @recorder.stop() is some(recording) { repertoire.keep(recording) }
+}
 
 fn take_over() {
   Speaker.wake()
@@ -91,9 +107,11 @@ task animate {
 }
 
 // He finishes his dance in a hidden tab, or else he'd knock whenever it was next shown. If the page
-// is drumming, everything waits for that instead.
+// is drumming, everything waits for that instead. A recording ends a little after he comes to rest.
 task finish_unseen {
-  run while not this_tab.visible and not @is_drumming and not @show.dance.is_at_rest(@hold)
+  run while not this_tab.visible
+    and not @is_drumming
+    and (@recorder is :running(_) or not @show.dance.is_at_rest(@hold))
 
   loop {
     await sleep(Duration.from_ms(longest_frame))
@@ -110,7 +128,8 @@ fn advance(milliseconds: Int) {
     stop_showing()
   }
 
-  take_in(advance_aloud(edit @show, @hold, milliseconds, steady))
+  take_in(advance_aloud(edit @show, edit @recorder, @hold, milliseconds, steady))
+  if @recorder is :ended(_) { stop_recording() }
 }
 
 // The speaker got just the knocks that were made between these two moments of the dance.
@@ -120,19 +139,28 @@ spec fn is_all_heard(earlier: Dance, later: Dance) -> Bool {
 }
 
 // app.stet claims that this and `advance_aloud` are the only ways to make a knock or to play one.
-fn tap_aloud(edit act: Show, finger: Tap) -> Events {
+fn tap_aloud(edit act: Show, edit deck: Recorder, finger: Tap) -> Events {
   claim if old band.has_sound { is_all_heard(old act.dance, act.dance) }
 
-  events = act.tap(finger)
+  if deck is :waiting { band.from_the_top() }
+  events = deck.tap(edit act, finger)
   band.play(events.knocks, act.dance.time)
   events
 }
 
-fn advance_aloud(edit act: Show, held: Hold, milliseconds: Int, steady: Pulse?) -> Events {
+fn advance_aloud(
+  edit act: Show,
+  edit deck: Recorder,
+  held: Hold,
+  milliseconds: Int,
+  steady: Pulse?,
+) -> Events {
   claim if old band.has_sound { is_all_heard(old act.dance, act.dance) }
 
   start = act.dance.time
-  events = act.advance(held, milliseconds, pulse: steady)
+  was_waiting = deck is :waiting
+  events = deck.advance(edit act, held, milliseconds, pulse: steady)
+  if was_waiting and deck is not :waiting { band.from_the_top() }
   band.play(events.knocks, start)
   events
 }

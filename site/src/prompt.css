@@ -7,6 +7,11 @@ p { margin: 0; text-shadow: 0 2px 6px #000a }
 #prompt p { line-height: 1.25 }
 button { flex: none; pointer-events: auto }
 
+/* It's under the line of discoveries, and above anywhere that a foot flies. */
+#recording { position: absolute; top: 6.5cqw; right: 1.5cqw; font: 600 max(0.7rem, 1.9cqw) / 1.7 var(--font-sans); font-variant-numeric: tabular-nums; text-shadow: none; pointer-events: none }
+#recording span { display: block; padding: 0 0.6em; border-radius: 4px; background: var(--cream); color: #33200f }
+#recording .running { background: #c2362b; color: #fff }
+
 @media (max-width: 40rem) and ((orientation: portrait) or (height > 32rem)) {
   .welcome { top: 9cqw; font-size: 6.4cqw }
   #prompt { position: static; gap: 10px; height: 3.25rem; padding: 0 8px; background: var(--panel); font-size: 0.8rem }

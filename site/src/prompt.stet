@@ -36,3 +36,15 @@ fn advice() -> Text {
   pulse = lesson_for(step).pulse
   "Your turn: point at the ring, and drum {keys.letter(pulse.finger)} at {pulse.tempo} bpm."
 }
+
+pub view RecordingSign() {
+  <p id="recording" role="status">
+    match performance.recorder {
+      :waiting => <span>"Waiting for a tap"</span>
+      :running(made) => <span class="running">
+        "Recording " <b role="timer" aria-live="off">{made.duration()}</b>
+      </span>
+      :off | :ended(_) => {}
+    }
+  </p>
+}

@@ -1,4 +1,5 @@
 // The things that can strike the plank.
+import json { Json }
 import ./skeleton { Side }
 
 // Each finger of the drumming hand strikes at its own place, and harder than the one before.
@@ -8,6 +9,8 @@ pub table Tap | label: Str | x: F64 | speed: F64 {
   rap         | "Rap"      | 320.0  | 1800.0
   thump       | "Thump"    | 349.0  | 2250.0
 }
+
+pub Tap is Json
 
 // `reach` is how far in front of the ankle that part of the sole is.
 pub table Part | reach: F64 {

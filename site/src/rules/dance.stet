@@ -1,4 +1,5 @@
 // The doll and the plank together, moving on a millisecond at a time.
+import json { Json }
 import ./contact { Tap }
 import ./doll { Doll }
 import ./hold { Hold }
@@ -40,18 +41,20 @@ pub type Dance {
 pub fn Dance.new() -> Dance { Dance {} }
 
 // Everything that decides how he and the plank go on from a tap.
-pub type Snapshot { doll: Doll, plank: Plank, held: Hold, is_lifted: [Bool; 4], last_gaps: [F64; 4] }
+pub type Snapshot {
+  doll: Doll,
+  plank: Plank,
+  held: Hold,
+  is_lifted: [Bool; 4],
+  last_gaps: [F64; 4],
+}
+
+pub Snapshot is Json
 
 pub fn Snapshot.hold(self) -> Hold { @held }
 
 pub fn Dance.snapshot(self) -> Snapshot {
-  Snapshot {
-    doll: @doll,
-    plank: @plank,
-    held: @held,
-    is_lifted: @is_lifted,
-    last_gaps: @last_gaps,
-  }
+  Snapshot { doll: @doll, plank: @plank, held: @held, is_lifted: @is_lifted, last_gaps: @last_gaps }
 }
 
 // The clock runs on. The soles' memory comes back with them, so the jump isn't taken for a landing.

@@ -1,4 +1,5 @@
 // The doll: a body on a springy stick, and four limbs that swing from it.
+import json { Json }
 import math { tau }
 import ./carving
 import ./contact { Contact }
@@ -31,6 +32,8 @@ pub type Doll {
   legs: [Limb; 2],
   arms: [Limb; 2],
 }
+
+pub Doll is Json
 
 // He starts just above the plank, in mid stride.
 pub fn Doll.new() -> Doll {

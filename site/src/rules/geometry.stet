@@ -1,7 +1,9 @@
 // Points and directions on the stage. As in SVG, y grows downward and angles turn clockwise.
+import json { Json }
 
 pub data Point { x: F64 = 0.0, y: F64 = 0.0 }
 pub Point is vector
+pub Point is Json
 
 pub fn point(x: F64, y: F64) -> Point { Point { x, y } }
 
@@ -14,6 +16,8 @@ pub fn Point.cross(self, other: Point) -> F64 { @x * other.y - @y * other.x }
 pub type Direction { pub readonly x: F64, pub readonly y: F64 }
   claim @x.abs() <= 1.01 and @y.abs() <= 1.01
   claim (@x * @x + @y * @y - 1.0).abs() <= 1e-12
+
+pub Direction is Json
 
 pub const down = Direction { x: 0.0, y: 1.0 }
 

@@ -1,4 +1,5 @@
 // How the player is holding the doll's stick.
+import json { Json }
 import ./geometry { Point, point }
 import ./plank
 import ./skeleton { leg_piece, sole_depth }
@@ -7,6 +8,7 @@ pub type Percent = Int where -100 <= it <= 100
 
 // At a height of 0 his soles just meet the resting plank. A positive lean tips him forward.
 pub data Hold { height: Percent = 0, lean: Percent = 0 }
+pub Hold is Json
 
 const home_x = 645.0
 const furthest_reach = 45.0

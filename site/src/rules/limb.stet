@@ -1,5 +1,6 @@
 // A leg or an arm, which swings as a triple pendulum. Forces and blows change only how fast each
 // piece turns, so nothing here can move a pin.
+import json { Json }
 import vectors { Vec3, vec3 }
 import ./geometry { Direction, Point }
 import ./skeleton { Pose }
@@ -15,6 +16,7 @@ const stop_stiffness = 40.0
 
 // How far a piece may turn from the one above it, in radians, and how much its pin drags.
 pub data Joint { least: F64, most: F64, friction: F64 }
+pub Joint is Json
 
 // `moments` is each piece's mass times its distance from its pin, and `inertias` is how hard the
 // piece is to turn. Both count the pieces that hang below it. `tip_overhang` is the moment of what
@@ -27,10 +29,13 @@ pub data Build {
   joints: [Joint; 3],
 }
 
+pub Build is Json
+
 // A lever says how far something moves as each piece turns. These are the three joints' levers.
 const joint_levers = [vec3(1.0, 0.0, 0.0), vec3(-1.0, 1.0, 0.0), vec3(0.0, -1.0, 1.0)]
 
 pub type Limb { build: Build, pub readonly pose: Pose, spin: PerPiece }
+pub Limb is Json
 
 pub fn Limb.new(build: Build, pose: Pose) -> Limb { Limb { build, pose, spin: Vec3.zero() } }
 

@@ -1,5 +1,6 @@
 // The springy plank, which is clamped at its left end. Only this module can make a Knock, so every
 // knock comes from `Plank.tap` or `Plank.meet`.
+import json { Json }
 import math { tau }
 import ./contact { Contact, Tap }
 import ./geometry { Point }
@@ -35,6 +36,7 @@ pub type Knock {
 
 // How far the tip is below its resting place, and how fast it's going down.
 pub type Plank { bend: F64 = 0.0, speed: F64 = 0.0 }
+pub Plank is Json
 
 pub fn Plank.new() -> Plank { Plank {} }
 

@@ -1,15 +1,19 @@
 // A dance that can be danced again: how things stood at its first tap, and all that the player did.
+import json { Json }
 import ./contact { Tap }
 import ./hold { Hold }
 import ./show { Opening }
 
-// A gap between taps that's shorter than this is no beat. With no others, the beat is the usual one.
+// A gap between taps that's shorter than this is no beat. With no others, the beat is the usual
+// one.
 const shortest_beat = 100
 const usual_beat = 500
 
 // Each `at` is in milliseconds from the first tap.
 pub data Stroke { at: Int, finger: Tap }
+pub Stroke is Json
 pub data Shift { at: Int, hold: Hold }
+pub Shift is Json
 
 // `shifts` are the moves of the stick, and `steps` is how many were named in its `length`.
 pub type Recording {
@@ -22,6 +26,8 @@ pub type Recording {
   claim @strokes.size > 0 and @strokes[0].at == 0
   claim every stroke in @strokes { 0 <= stroke.at <= @length }
   claim every shift in @shifts { 0 <= shift.at < @length }
+
+pub Recording is Json
 
 pub fn Recording.new(opening: Opening, finger: Tap) -> Recording {
   Recording { opening, strokes: [Stroke { at: 0, finger }] }

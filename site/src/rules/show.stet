@@ -1,4 +1,5 @@
 // The whole performance: the dance, and the caller who watches it.
+import json { Json }
 import ./caller { Call, Caller, is_run_of }
 import ./contact { Contact, Tap }
 import ./dance { Dance, Snapshot, is_in_landing_order }
@@ -80,6 +81,7 @@ pub fn Show.new() -> Show { Show {} }
 
 // How things stood as a recording began.
 pub type Opening { pub readonly dance: Snapshot, is_flying: [Bool; 2] }
+pub Opening is Json
 
 pub fn Show.opening(self) -> Opening { Opening { dance: @dance.snapshot(), is_flying: @is_flying } }
 

@@ -1,6 +1,7 @@
 // How the doll's pieces fit together. A pose holds only which way each piece points, and every
 // position is worked out from that, so no pose has a limb off its joint. Positions here are
 // measured from the point between the hips, and the doll faces right.
+import json { Json }
 import ./geometry { Direction, Point, point }
 
 pub table Side | offset: F64 {
@@ -19,6 +20,7 @@ const shoulder_height = 104.0
 
 // Which way the three pieces of a limb point, from the body outward.
 pub data Pose { upper: Direction, lower: Direction, tip: Direction }
+pub Pose is Json
 
 // A piece of wood, which hangs from a pin.
 pub data Piece { pin: Point, direction: Direction }

@@ -1,0 +1,29 @@
+// The player's dances, which the browser keeps between visits.
+import json { Json }
+import page
+import storage
+import ./rules/names { next_name }
+import ./rules/recording { Recording }
+
+// This is saved in the browser. A newer dance has a higher `rank`.
+data Kept { name: Text, rank: Int, recording: Recording }
+Kept is Json
+
+// Each dance has a key of its own, so that no tab can write over another's.
+live saved = storage.records<Kept>("plank-doll.dances")
+
+pub data Listing { key id: Text, name: Text, duration: Text, steps: Int }
+
+// They're newest first.
+pub live listings = @saved.all.keys().sorted_by(id => (-@saved.all[id].rank, id[..])).map(id => {
+  Kept { name, recording, .. } = @saved.all[id]
+  Listing { id, name, duration: recording.duration(), steps: recording.steps }
+})
+
+pub live is_loading = @saved.is_loading
+
+pub fn keep(recording: Recording) {
+  name = next_name(@listings.map(listing => listing.name))
+  rank = (@saved.all.map((_, kept) => kept.rank).max() else 0) + 1
+  @saved.set(page.uuid(), Kept { name, rank, recording })
+}
