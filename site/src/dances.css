@@ -7,6 +7,8 @@ ul { margin: 0; padding: 0 }
 li { display: flex; flex-wrap: wrap; align-items: center; gap: 4px 6px; margin: 0; padding: 6px 8px; border-radius: 8px }
 li > div { flex: 1 1 6rem; min-width: 0 }
 h3 { margin: 0; font: 700 1.05rem / 1.3 var(--font-heading); letter-spacing: 0; overflow-wrap: anywhere }
+.outline :global(svg) { fill: none }
+.showing { background: var(--edge) }
 
 /* Where the step book is beside the stage, the list is under the stage. */
 @media (width > 65rem) and (height > 32rem) {

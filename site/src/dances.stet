@@ -1,4 +1,6 @@
 // The list of the dances that the player has recorded.
+import icons { Icon }
+import ./performance
 import ./repertoire { Listing }
 
 pub view Dances() {
@@ -14,10 +16,25 @@ pub view Dances() {
 }
 
 view Row(listing: Listing) {
-  <li>
+  <li class.showing={performance.replayed_id == listing.id}>
     <div>
       <h3>{listing.name}</h3>
       <p>"{listing.duration} · {listing.steps.with_noun("step", "steps")}"</p>
     </div>
+    <button class="small" aria-label="Play {listing.name}" on.click={play(listing.id, false)}>
+      <Icon name={icons.play}/>"Play"
+    </button>
+    <button
+      class="small outline"
+      aria-label="Loop {listing.name}"
+      on.click={play(listing.id, true)}
+    >
+      <Icon name={icons.repeat}/>"Loop"
+    </button>
   </li>
+}
+
+fn play(id: Str, is_loop: Bool) {
+  performance.play_again(id, is_loop)
+  Window.scroll_into_view("proscenium")
 }

@@ -11,6 +11,7 @@ import ./rules/dance { Dance }
 import ./rules/hold { Hold }
 import ./rules/lessons { Demonstration, Number }
 import ./rules/recorder { Recorder }
+import ./rules/replay { Replay }
 import ./rules/show { Events, Pulse, Show, Tempo }
 import ./rules/steps { Step }
 import ./rules/transcript { Transcript }
@@ -34,7 +35,16 @@ pub live new_steps = @captions.new_steps_at(@show.dance.time)
 
 var demonstration: Demonstration? = none
 pub live showing = @demonstration?.number
-live is_drumming = @keeps_beat or @demonstration is not none
+
+// The dance that's being played again. Its name is kept in case it's deleted meanwhile.
+data Encore { id: Text, name: Text, replay: Replay }
+var encore: Encore? = none
+pub live replayed_id = @encore?.id
+pub live replayed_name = @encore.map(playing => repertoire.name_of(playing.id) else playing.name)
+
+// Whether the page has the stick, for a demonstration or a replay.
+pub live is_showing = @demonstration is not none or @encore is not none
+live is_drumming = @keeps_beat or @is_showing
 
 pub var recorder = Recorder.off
 pub live is_recording = @recorder is not :off
@@ -45,7 +55,7 @@ pub live has_begun = @show.last_tap is not none
 pub var practicing: Step? = none
 
 // When the player's turn began. Only the steps that he has begun since then go in the book. It's
-// none from the start of a demonstration until they take over.
+// none from the start of a demonstration or a replay until they take over.
 var turn_start: Int? = 0
 
 pub fn tap(finger: Tap) {
@@ -70,16 +80,37 @@ pub fn set_hold(wanted: Hold) {
 }
 
 pub fn demonstrate(number: Number) {
+  start_showing()
+  @demonstration = Demonstration { number, start: @show.dance.time }
+  if number is :one_step(step) { @practicing = step }
+}
+
+pub fn play_again(id: Str, is_loop: Bool) {
+  kept = repertoire.find(id) else return
+  start_showing()
+  @encore = Encore {
+    id,
+    name: kept.name,
+    replay: Replay.start(kept.recording, edit @show, is_loop),
+  }
+
+  @hold = @show.dance.held
+}
+
+fn start_showing() {
   Speaker.wake()
   stop_recording()
-  @demonstration = Demonstration { number, start: @show.dance.time }
-  @practicing = if number is :one_step(step) { step } else { none }
+  stop_showing()
   band.from_the_top()
+  @practicing = none
   @keeps_beat = false
   @turn_start = none
 }
 
-pub fn stop_showing() { @demonstration = none }
+pub fn stop_showing() {
+  @demonstration = none
+  @encore = none
+}
 
 pub fn toggle_recording() {
   if @is_recording { return stop_recording() }
@@ -125,11 +156,15 @@ fn advance(milliseconds: Int) {
     @hold = lesson.hold
     steady = lesson.pulse
   } else {
-    stop_showing()
+    @demonstration = none
   }
 
-  take_in(advance_aloud(edit @show, edit @recorder, @hold, milliseconds, steady))
+  take_in(advance_aloud(edit @show, edit @recorder, edit @encore, @hold, milliseconds, steady))
   if @recorder is :ended(_) { stop_recording() }
+  if @encore is some(playing) {
+    @hold = @show.dance.held
+    if playing.replay.is_over() { stop_showing() }
+  }
 }
 
 // The speaker got just the knocks that were made between these two moments of the dance.
@@ -151,6 +186,7 @@ fn tap_aloud(edit act: Show, edit deck: Recorder, finger: Tap) -> Events {
 fn advance_aloud(
   edit act: Show,
   edit deck: Recorder,
+  edit again: Encore?,
   held: Hold,
   milliseconds: Int,
   steady: Pulse?,
@@ -159,7 +195,12 @@ fn advance_aloud(
 
   start = act.dance.time
   was_waiting = deck is :waiting
-  events = deck.advance(edit act, held, milliseconds, pulse: steady)
+  events = if edit again is some(playing) {
+    playing.replay.advance(edit act, milliseconds)
+  } else {
+    deck.advance(edit act, held, milliseconds, pulse: steady)
+  }
+
   if was_waiting and deck is not :waiting { band.from_the_top() }
   band.play(events.knocks, start)
   events

@@ -4,7 +4,8 @@ p { margin: 0; text-shadow: 0 2px 6px #000a }
 
 /* It stops short of the stance's longest words. */
 #prompt { position: absolute; left: 16cqw; right: calc(2cqw + 13.5em); bottom: 0.5cqw; display: flex; align-items: center; gap: 1.5cqw; font-size: max(0.7rem, 1.7cqw); pointer-events: none }
-#prompt p { line-height: 1.25 }
+#prompt p { min-width: 0; line-height: 1.25 }
+bdi { display: inline-block; max-width: min(16em, 100% - 4.5em); overflow: hidden; text-overflow: ellipsis; white-space: nowrap; vertical-align: bottom }
 button { flex: none; pointer-events: auto }
 
 /* It's under the line of discoveries, and above anywhere that a foot flies. */

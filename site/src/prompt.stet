@@ -11,7 +11,7 @@ pub view Prompt() {
     </div>
   }
   <div id="prompt">
-    is_showing = performance.showing is not none
+    is_showing = performance.is_showing
     <button
       class="small"
       class.primary={not performance.has_begun}
@@ -22,12 +22,15 @@ pub view Prompt() {
       <Icon name={if is_showing { icons.square } else { icons.play }}/>
       if is_showing { "Stop" } else { "Watch a dance" }
     </button>
-    <p role="status">{advice()}</p>
+    <p role="status">
+      if performance.replayed_name is some(name) { "Playing " <bdi>{name}</bdi> ". " }
+      {advice()}
+    </p>
   </div>
 }
 
 fn advice() -> Text {
-  if performance.showing is not none { return "Tap to take over." }
+  if performance.is_showing { return "Tap to take over." }
   if performance.hold.is_out_of_reach() or performance.show.has_missed_a_tap() {
     return "Lower him to reach the plank."
   }

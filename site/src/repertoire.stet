@@ -6,7 +6,7 @@ import ./rules/names { next_name }
 import ./rules/recording { Recording }
 
 // This is saved in the browser. A newer dance has a higher `rank`.
-data Kept { name: Text, rank: Int, recording: Recording }
+pub data Kept { name: Text, rank: Int, recording: Recording }
 Kept is Json
 
 // Each dance has a key of its own, so that no tab can write over another's.
@@ -21,6 +21,10 @@ pub live listings = @saved.all.keys().sorted_by(id => (-@saved.all[id].rank, id[
 })
 
 pub live is_loading = @saved.is_loading
+
+pub fn find(id: Str) -> Kept? { @saved.all.get(id) }
+
+pub fn name_of(id: Str) -> Text? { @saved.all.get(id)?.name }
 
 pub fn keep(recording: Recording) {
   name = next_name(@listings.map(listing => listing.name))

@@ -20,15 +20,15 @@ pub view Stage() {
     viewBox="0 0 {width} {height}"
     role="img"
     aria-label="A wooden doll on a plank"
-    // A mouse that only passes over the stage doesn't interrupt a demonstration.
-    on.pointermove={if performance.showing is none { follow(event) }}
+    // A mouse that only passes over the stage doesn't interrupt a demonstration or a replay.
+    on.pointermove={if not performance.is_showing { follow(event) }}
     on.pointerdown={
       follow(event)
       if not event.touch and event.button == 0 { performance.tap(:rap) }
     }
     // A mouse that wanders off mustn't leave him out of the plank's reach.
     on.pointerleave={
-      if not event.touch and performance.showing is none { performance.set_hold(Hold {}) }
+      if not event.touch and not performance.is_showing { performance.set_hold(Hold {}) }
     }
   >
     <scenery.Room/>
@@ -39,7 +39,7 @@ pub view Stage() {
     <hands.Drumming plank={dance.plank} knocks={performance.recent.knocks} now={dance.time}/>
     <hands.Holding doll={dance.doll}/>
     <Figure doll={dance.doll}/>
-    if performance.showing is none and performance.practicing is some(step) {
+    if not performance.is_showing and performance.practicing is some(step) {
       <Target spot={lesson_for(step).hold.pointer()} aim={performance.hold.pointer()}/>
     }
     for knock in performance.recent.knocks.filter(knock => knock.source is :foot(_))
