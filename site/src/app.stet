@@ -10,6 +10,7 @@ import ./notation
 import ./performance
 import ./progress
 import ./prompt { Prompt }
+import ./repertoire
 import ./rules/dance { Dance }
 import ./speaker { Speaker }
 import ./stage { Stage }
@@ -32,6 +33,9 @@ claim never uses beat.set_tempo except [controls.Options]
 
 // Nothing on the page clears the player's book without asking.
 claim before progress.clear() { dialog.confirm returned true }
+
+// Nor does anything delete a dance without asking.
+claim before repertoire.delete(_) { dialog.confirm returned true }
 
 view Page() {
   <main class="dark" on.keydown={keys.press(event)} on.pointerup={Speaker.wake()}>
@@ -63,6 +67,7 @@ view Page() {
     </div>
     <Dances/>
     <Book/>
+    <dialog.ConfirmDialog/>
     <tooltips.Tooltips/>
   </main>
 }

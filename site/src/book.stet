@@ -29,7 +29,6 @@ pub view Book() {
       </ul>
     }
   </aside>
-  <dialog.ConfirmDialog/>
 }
 
 view Row(step: Step) {

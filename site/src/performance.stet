@@ -36,11 +36,12 @@ pub live new_steps = @captions.new_steps_at(@show.dance.time)
 var demonstration: Demonstration? = none
 pub live showing = @demonstration?.number
 
-// The dance that's being played again. Its name is kept in case it's deleted meanwhile.
+// The dance that's being played again. It has its own copy of its latest name, since it plays on if
+// it's deleted.
 data Encore { id: Text, name: Text, replay: Replay }
 var encore: Encore? = none
 pub live replayed_id = @encore?.id
-pub live replayed_name = @encore.map(playing => repertoire.name_of(playing.id) else playing.name)
+pub live replayed_name = @encore?.name
 
 // Whether the page has the stick, for a demonstration or a replay.
 pub live is_showing = @demonstration is not none or @encore is not none
@@ -161,7 +162,8 @@ fn advance(milliseconds: Int) {
 
   take_in(advance_aloud(edit @show, edit @recorder, edit @encore, @hold, milliseconds, steady))
   if @recorder is :ended(_) { stop_recording() }
-  if @encore is some(playing) {
+  if edit @encore is some(playing) {
+    if repertoire.name_of(playing.id) is some(name) { playing.name = name }
     @hold = @show.dance.held
     if playing.replay.is_over() { stop_showing() }
   }

@@ -2,7 +2,7 @@
 import json { Json }
 import page
 import storage
-import ./rules/names { next_name }
+import ./rules/names { next_name, typed_name }
 import ./rules/recording { Recording }
 
 // This is saved in the browser. A newer dance has a higher `rank`.
@@ -31,3 +31,12 @@ pub fn keep(recording: Recording) {
   rank = (@saved.all.map((_, kept) => kept.rank).max() else 0) + 1
   @saved.set(page.uuid(), Kept { name, rank, recording })
 }
+
+// Returns false if what was typed won't do as a name.
+pub fn rename(id: Str, typed: Str) -> Bool {
+  name = typed_name(typed) else return false
+  @saved.change(id, kept => kept.name = name)
+  true
+}
+
+pub fn delete(id: Str) { @saved.remove(id) }

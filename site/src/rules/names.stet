@@ -1,4 +1,14 @@
 // What the player's dances are called.
+import unicode
+
+pub const longest_name = 40
+
+// The name that the player has typed, unless it's blank or too long. A character is what a reader
+// would count as one.
+pub fn typed_name(typed: Str) -> Text? {
+  name = unicode.trim(typed)
+  if 1 <= unicode.grapheme_count(name) <= longest_name { "{name}" } else { none }
+}
 
 // "Dance N", one above the highest such number among these names. A name has room for more digits
 // than an Int does, so the numbers stay as text.

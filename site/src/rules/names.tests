@@ -10,3 +10,12 @@ test next_name {
 test "the next number is one above the highest" (numbers: List<u32>) {
   expect next_name(numbers.map(n => "Dance {n}")) == "Dance {Int(numbers.max() else 0) + 1}"
 }
+
+test "a name has 1 to 40 characters once it's trimmed" {
+  expect typed_name("  Fred's sad reel ") == "Fred's sad reel" and typed_name("a") == "a"
+  expect typed_name(each("", "  ", "\u{a0}\u{3000}\t")) is none
+  for letter in ["W", "é", "e\u{301}", "💃🏽"] {
+    expect typed_name(" {letter.repeat(40)} ") == letter.repeat(40)
+    expect typed_name(letter.repeat(41)) is none
+  }
+}

@@ -1,0 +1,98 @@
+import test_tabs { BrowserTab, css, wait }
+import ./dances { listed, open_slowly, record_a_tap, sign }
+import ./listening { FakeSpeaker, taps_heard }
+import ./speaker { Speaker }
+
+with test_tabs, Speaker = FakeSpeaker {}
+
+fn open_with_dances(count: Int) -> BrowserTab {
+  tab = open_slowly()
+  for _ in 0..count { record_a_tap(tab) }
+  tab
+}
+
+fn delete_in(tab: BrowserTab, name: Str) {
+  tab.click("Delete {name}")
+  tab.click("Delete it")
+}
+
+fn rename_in(tab: BrowserTab, name: Str, typed: Str) {
+  tab.click("Rename {name}")
+  tab.type("Name", typed)
+  tab.press("enter")
+}
+
+test "a dance is deleted only once that's confirmed, and a new one is numbered above the rest" {
+  tab = open_with_dances(3)
+  tab.click("Delete Dance 2")
+  tab.click("Keep it")
+  expect listed(tab) == ["Dance 3", "Dance 2", "Dance 1"]
+  delete_in(tab, "Dance 2")
+  record_a_tap(tab)
+  tab.reload()
+  expect listed(tab) == ["Dance 4", "Dance 3", "Dance 1"]
+}
+
+test "typing a name plays nothing, and the name is trimmed, kept, and frees its number" {
+  tab = open_with_dances(2)
+  tab.click("Rename Dance 2")
+  expect tab.value("Name") == "Dance 2" and tab.is_focused("Name")
+  tab.type("Name", "  Fred's sad reel ")
+  for key in ["left", "left", "up", "down", "down"] { tab.press(key) }
+  tab.press("enter")
+  expect taps_heard().size == 2 and sign(tab) == "" and tab.is_visible("Flat-footed, upright")
+  expect tab.is_focused("Rename Fred's sad reel")
+  tab.reload()
+  record_a_tap(tab)
+  expect listed(tab) == ["Dance 2", "Fred's sad reel", "Dance 1"]
+}
+
+test "a blank name, or one of 41 characters, isn't taken" {
+  tab = open_with_dances(1)
+  rename_in(tab, "Dance 1", each("", "   ", "a".repeat(41)))
+  expect tab.is_visible("A name needs 1 to 40 characters.")
+  tab.click("Cancel")
+  expect listed(tab) == ["Dance 1"]
+}
+
+test "a loop goes on under its new name, and after it has been deleted" {
+  tab = open_with_dances(1)
+  tab.click("Loop Dance 1")
+  rename_in(tab, "Dance 1", "Jig")
+  wait(50ms)
+  expect tab.texts(css("#prompt p")) == ["Playing Jig. Tap to take over."]
+  delete_in(tab, "Jig")
+  wait(1200ms)
+  expect listed(tab) == [] and taps_heard().size == 4 and tab.is_visible("Stop")
+  expect tab.texts(css("#prompt p")) == ["Playing Jig. Tap to take over."]
+}
+
+test "an old step book keeps its counts, and clearing it leaves the dances" {
+  tab = open_slowly()
+  tab.store(:local, "plank-doll.tally", `{"counts":{"heel_shuffle":7}}`)
+  record_a_tap(tab)
+  tab.reload()
+  expect tab.texts(css(".step-heel_shuffle small")) == ["×7"]
+  tab.click("Clear")
+  tab.click("Clear it")
+  tab.reload()
+  expect tab.is_visible("0 of 9 danced") and listed(tab) == ["Dance 1"]
+}
+
+test "two tabs that record, rename and delete at once lose nothing else" {
+  (first, second) = (open_with_dances(2), open_slowly())
+  second.click("Rename Dance 1")
+  delete_in(first, "Dance 2")
+  second.type("Name", "Jig")
+  second.press("enter")
+  for key in ["r", "f", "r"] {
+    first.press(key)
+    second.press(key)
+  }
+
+  wait(100ms)
+  for tab in [first, second] {
+    tab.reload()
+    expect listed(tab) == ["Dance 2", "Dance 1", "Jig"]
+  }
+}
