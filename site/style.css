@@ -42,6 +42,9 @@ h1 { font-size: 1.9rem; letter-spacing: 0 }
 .spark { stroke: var(--foot); stroke-width: 2.5; stroke-linecap: round }
 #stance { margin: 0; position: absolute; right: 2cqw; bottom: 0.7cqw; font-size: max(0.7rem, 1.7cqw); line-height: 1.5; pointer-events: none }
 
+/* At the bottom of the window, a toast would cover the controls. */
+.toasts { --toasts-inset: 0.5rem 0.5rem auto auto }
+
 button svg { fill: currentColor }
 
 .for-touch { display: none }

@@ -1,6 +1,7 @@
 section { padding: 12px 8px 8px; border-radius: 12px; background: var(--panel) }
 h2 { padding-left: 8px; font: 700 1.4rem var(--font-heading); letter-spacing: 0 }
-p { margin: 0; color: var(--faint); font-size: 0.8rem }
+p:not(.alert) { color: var(--faint) }
+p { margin: 0; font-size: 0.8rem }
 section > p { margin: 6px 8px; font-size: 0.9rem }
 
 ul { margin: 0; padding: 0; outline: none }
@@ -8,7 +9,7 @@ li { display: flex; flex-wrap: wrap; align-items: center; gap: 4px 6px; margin: 
 li > div { flex: 1 1 6rem; min-width: 0 }
 h3 { margin: 0; font: 700 1.05rem / 1.3 var(--font-heading); letter-spacing: 0; overflow-wrap: anywhere }
 .outline :global(svg) { fill: none }
-form p { color: var(--destructive) }
+form p[role=alert] { color: var(--destructive) }
 .showing { background: var(--edge) }
 
 /* Where the step book is beside the stage, the list is under the stage. */

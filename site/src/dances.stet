@@ -12,6 +12,13 @@ pub view Dances() {
     if repertoire.listings.is_empty() and not repertoire.is_loading {
       <p>"None yet. Press Record, and then drum."</p>
     }
+    if repertoire.is_full { <p>{repertoire.no_room}</p> }
+    if repertoire.has_failed_to_save {
+      <p class="alert danger" role="alert">
+        "Your latest dance or change wasn't saved, because this browser refused to store it. "
+        "Everything here still plays during this visit."
+      </p>
+    }
     <ul tabindex="-1">
       for listing in repertoire.listings { <Row listing={listing}/> }
     </ul>

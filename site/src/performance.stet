@@ -1,5 +1,6 @@
 // The state of the performance, and the loop that moves it on.
 import tab as this_tab
+import widgets/toasts
 import ./band
 import ./beat
 import ./progress
@@ -115,6 +116,10 @@ pub fn stop_showing() {
 
 pub fn toggle_recording() {
   if @is_recording { return stop_recording() }
+
+  // For a moment after the page opens, it doesn't know whether there's room.
+  if repertoire.is_loading { return }
+  if repertoire.is_full { return toasts.show(repertoire.no_room) }
   stop_showing()
   @recorder = :waiting
 }

@@ -2,6 +2,7 @@
 import icons { Icon }
 import ./keys
 import ./performance
+import ./repertoire
 import ./rules/lessons { lesson_for }
 
 pub view Prompt() {
@@ -47,7 +48,7 @@ pub view RecordingSign() {
       :running(made) => <span class="running">
         "Recording " <b role="timer" aria-live="off">{made.duration()}</b>
       </span>
-      :off | :ended(_) => {}
+      :off | :ended(_) => if repertoire.has_failed_to_save { <span>"Dance not saved"</span> }
     }
   </p>
 }

@@ -5,12 +5,16 @@ import storage
 import ./rules/names { next_name, typed_name }
 import ./rules/recording { Recording }
 
+// Record refuses once there are this many. Another tab may take the last place during a recording,
+// and that recording is still kept.
+const most_dances = 12
+
 // This is saved in the browser. A newer dance has a higher `rank`.
 pub data Kept { name: Text, rank: Int, recording: Recording }
 Kept is Json
 
 // Each dance has a key of its own, so that no tab can write over another's.
-live saved = storage.records<Kept>("plank-doll.dances")
+live saved = storage.records<Kept>("plank-doll.dances", shows_notice: false)
 
 pub data Listing { key id: Text, name: Text, duration: Text, steps: Int }
 
@@ -21,6 +25,10 @@ pub live listings = @saved.all.keys().sorted_by(id => (-@saved.all[id].rank, id[
 })
 
 pub live is_loading = @saved.is_loading
+pub live is_full = @saved.all.size >= most_dances
+pub live has_failed_to_save = @saved.has_failed
+
+pub const no_room = "There's room for {most_dances} dances. Delete one first, to record another."
 
 pub fn find(id: Str) -> Kept? { @saved.all.get(id) }
 

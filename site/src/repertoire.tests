@@ -96,3 +96,64 @@ test "two tabs that record, rename and delete at once lose nothing else" {
     expect listed(tab) == ["Dance 2", "Dance 1", "Jig"]
   }
 }
+
+const refusal = "There's room for 12 dances. Delete one first, to record another."
+
+test "with twelve dances, Record and R start nothing and say why, until one is deleted" {
+  set_time_limit(120s)
+  tab = open_with_dances(12)
+  expect listed(tab).size == 12 and tab.count(css(".toast")) == 0
+  tab.click("Loop Dance 5")
+  each(tab.click("Record"), tab.press("r"))
+  expect sign(tab) == "" and tab.has_text(css(".toast"), refusal) and tab.is_visible("Stop")
+  expect tab.texts(css("#dances > p")) == [refusal]
+  delete_in(tab, "Dance 5")
+  record_a_tap(tab)
+  expect listed(tab).size == 12 and listed(tab)[0] == "Dance 13"
+}
+
+test "if two tabs each record a twelfth dance, neither is lost" {
+  set_time_limit(120s)
+  (first, second) = (open_with_dances(11), open_slowly())
+  for key in ["r", "f", "r"] {
+    first.press(key)
+    second.press(key)
+  }
+
+  wait(100ms)
+  first.reload()
+  first.press("r")
+  expect listed(first).size == 13 and sign(first) == ""
+}
+
+test "a dance that the browser won't store is said not to be saved, and still plays" {
+  tab = open_with_dances(1)
+  tab.set_storage_full(true)
+  expect tab.count(css("#dances .alert")) == 0
+  for key in ["r", "a", "r"] { tab.press(key) }
+  wait(1s)
+  expect sign(tab) == "Dance not saved" and tab.has_text(css("#dances .alert"), "wasn't saved")
+
+  // Another tab's save doesn't sweep it away.
+  tab.set_storage_full(false)
+  rename_in(open_slowly(), "Dance 1", "Jig")
+  wait(100ms)
+  tab.click("Play Dance 2")
+  wait(100ms)
+  expect taps_heard() == [:thump, :tick, :tick] and listed(tab) == ["Dance 2", "Jig"]
+
+  // It's saved with the next change, now that there's room.
+  record_a_tap(tab)
+  expect sign(tab) == "" and tab.count(css("#dances .alert")) == 0
+  tab.reload()
+  expect listed(tab) == ["Dance 3", "Dance 2", "Jig"]
+}
+
+test "something stored that isn't a dance is left alone, and hides no other" {
+  tab = open_with_dances(1)
+  tab.store_file("plank-doll.dances/odd", `{"name":"Odd"}`.bytes)
+  tab.reload()
+  record_a_tap(tab)
+  expect listed(tab) == ["Dance 2", "Dance 1"]
+    and tab.stored_file("plank-doll.dances/odd") is not none
+}
