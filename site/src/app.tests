@@ -174,3 +174,34 @@ test "on other laptops too, Record pushes no pad or switch off the first screen"
     expect_in_view(tab, "#proscenium, .pad, .options > *, #tape", width, height)
   }
 }
+
+test "Play and Loop bring the stage into view, and a wide name covers no foot or control" {
+  set_time_limit(240s)
+  (width, height) = each((1366, 768), (390, 800), (844, 390), (667, 375))
+  tab = open_phone(width, height)
+  for key in ["down", "down", "down", "down", "left", "left", "r", "f", "r"] { tab.press(key) }
+  name = "W".repeat(40)
+  tab.tap("Rename Dance 1")
+  tab.type("Name", name)
+  tab.press("enter")
+  listed = tab.bounding_box(css("#dances h3"))
+  expect not boxes(tab, "button, input").any(control => control.overlaps(listed))
+  expect not tab.overflows_horizontally(css("html, #dances h3"))
+
+  for button in ["Play", "Loop"] {
+    tab.scroll_by(css("#dances h2"), 0.0, 2000.0)
+    expect tab.bounding_box(css("#proscenium")).y < -10.0
+    tab.tap("{button} {name}")
+    stage = tab.bounding_box(css("#proscenium"))
+    expect stage.y > -1.0 and stage.y + stage.height < F64(height) + 1.0
+  }
+
+  expect tab.texts(css("#prompt p")) == ["Playing {name}. Tap to take over."]
+  hint = tab.bounding_box(css("#prompt p"))
+  expect not tab.overflows_horizontally(css("html, #prompt p"))
+  expect not boxes(tab, "button, input, #stance").any(control => control.overlaps(hint))
+  for _ in 0..20 {
+    wait(50ms)
+    expect not boxes(tab, ".leg .tip").any(foot => foot.overlaps(hint))
+  }
+}

@@ -29,36 +29,36 @@ view Row(listing: Listing) {
   var is_renaming = false
 
   <li class.showing={performance.replayed_id == listing.id}>
+    <h3>{listing.name}</h3>
+    <p>"{listing.duration} · {listing.steps.with_noun("step", "steps")}"</p>
     <div>
-      <h3>{listing.name}</h3>
-      <p>"{listing.duration} · {listing.steps.with_noun("step", "steps")}"</p>
+      <button class="small" aria-label="Play {listing.name}" on.click={play(listing.id, false)}>
+        <Icon name={icons.play}/>"Play"
+      </button>
+      <button
+        class="small outline"
+        aria-label="Loop {listing.name}"
+        on.click={play(listing.id, true)}
+      >
+        <Icon name={icons.repeat}/>"Loop"
+      </button>
+      <button
+        class="icon ghost outline"
+        aria-label="Rename {listing.name}"
+        data-tip="Rename"
+        on.click={@is_renaming = true}
+      >
+        <Icon name={icons.pencil}/>
+      </button>
+      <button
+        class="icon ghost outline"
+        aria-label="Delete {listing.name}"
+        data-tip="Delete"
+        on.click={ask_to_delete(listing)}
+      >
+        <Icon name={icons.trash}/>
+      </button>
     </div>
-    <button class="small" aria-label="Play {listing.name}" on.click={play(listing.id, false)}>
-      <Icon name={icons.play}/>"Play"
-    </button>
-    <button
-      class="small outline"
-      aria-label="Loop {listing.name}"
-      on.click={play(listing.id, true)}
-    >
-      <Icon name={icons.repeat}/>"Loop"
-    </button>
-    <button
-      class="icon ghost outline"
-      aria-label="Rename {listing.name}"
-      data-tip="Rename"
-      on.click={@is_renaming = true}
-    >
-      <Icon name={icons.pencil}/>
-    </button>
-    <button
-      class="icon ghost outline"
-      aria-label="Delete {listing.name}"
-      data-tip="Delete"
-      on.click={ask_to_delete(listing)}
-    >
-      <Icon name={icons.trash}/>
-    </button>
     if @is_renaming {
       <Renaming listing={listing} on.close={@is_renaming = false}/>
     }

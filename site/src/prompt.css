@@ -4,8 +4,10 @@ p { margin: 0; text-shadow: 0 2px 6px #000a }
 
 /* It stops short of the stance's longest words. */
 #prompt { position: absolute; left: 16cqw; right: calc(2cqw + 13.5em); bottom: 0.5cqw; display: flex; align-items: center; gap: 1.5cqw; font-size: max(0.7rem, 1.7cqw); pointer-events: none }
-#prompt p { min-width: 0; line-height: 1.25 }
-bdi { display: inline-block; max-width: min(16em, 100% - 4.5em); overflow: hidden; text-overflow: ellipsis; white-space: nowrap; vertical-align: bottom }
+#prompt p { flex: 1; min-width: 0; line-height: 1.25 }
+
+/* A long name is cut short, since a second line could reach his feet. */
+bdi { display: inline-block; max-width: max(5em, 100% - 13em); overflow: hidden; text-overflow: ellipsis; white-space: nowrap; vertical-align: bottom }
 button { flex: none; pointer-events: auto }
 
 /* It's under the line of discoveries, and above anywhere that a foot flies. */
@@ -16,6 +18,7 @@ button { flex: none; pointer-events: auto }
 @media (max-width: 40rem) and ((orientation: portrait) or (height > 32rem)) {
   .welcome { top: 9cqw; font-size: 6.4cqw }
   #prompt { position: static; gap: 10px; height: 3.25rem; padding: 0 8px; background: var(--panel); font-size: 0.8rem }
+  bdi { max-width: calc(100% - 4.5em) }
 }
 
 @media (orientation: landscape) and (max-height: 32rem) {

@@ -24,7 +24,7 @@ pub view Prompt() {
       if is_showing { "Stop" } else { "Watch a dance" }
     </button>
     <p role="status">
-      if performance.replayed_name is some(name) { "Playing " <bdi>{name}</bdi> ". " }
+      if performance.replayed_name is some(name) { "Playing " <bdi>"{name}."</bdi> " " }
       {advice()}
     </p>
   </div>
