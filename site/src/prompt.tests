@@ -82,7 +82,8 @@ test "the page stops drumming when it's told to, or when the player takes over" 
   expect taps_heard().size == before and not tab.is_visible("Tap to take over.")
 }
 
-// The taps that are heard in the next 2.5 seconds, which is five at 100 bpm or nine at 200.
+// The taps that are heard in the next 2.5 seconds, which is five at 100 bpm, nine at 200 or ten
+// at 220.
 fn next_taps() -> List<Tap> {
   before = taps_heard().size
   wait(2500ms)
@@ -97,11 +98,11 @@ test "a demonstration plays its own beat, and leaves the player's tempo and fing
   tab.press("a")
   wait(600ms)
   tab.click("Show me the mule kick")
-  expect next_taps() == List.filled(9, Tap.thump)
+  expect next_taps() == List.filled(10, Tap.thump)
   expect tab.value("Tempo") == "100" and tab.is_visible("100 bpm")
 
   if each(true, false) { tab.click("Stop") } else { wait(23s) }
-  expect tab.texts(css("#prompt p")) == ["Your turn: point at the ring, and drum F at 200 bpm."]
+  expect tab.texts(css("#prompt p")) == ["Your turn: point at the ring, and drum F at 220 bpm."]
   wait(600ms)
   tab.click("Keep the beat")
   expect next_taps() == List.filled(5, Tap.tick)

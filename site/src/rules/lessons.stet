@@ -17,10 +17,10 @@ pub table lesson_for(step: Step) -> Lesson {
   :heel_shuffle    => lesson(-30, -50, :tick, 200)
   :rocking_roll    => lesson(0, 0, :tick, 160)
   :walking_roll    => lesson(0, -50, :pat, 160)
-  :cramp_roll      => lesson(0, 0, :tick, 120)
+  :cramp_roll      => lesson(-15, -10, :tick, 100)
   :heel_kick       => lesson(-55, -90, :rap, 160)
-  :slap_kick       => lesson(-30, -90, :thump, 140)
-  :mule_kick       => lesson(-70, 100, :thump, 200)
+  :slap_kick       => lesson(5, -95, :rap, 85)
+  :mule_kick       => lesson(-60, 90, :thump, 220)
 }
 
 // No two dances are alike, so a lesson that hasn't brought out its step yet goes on for longer.

@@ -1,3 +1,4 @@
+import random
 import ./show { Show }
 
 fn is_shown(edit show: Show, step: Step) -> Bool {
@@ -42,4 +43,35 @@ test "a lesson runs over until its own step has been seen, but not for ever" {
   expect demonstration.lesson_at(25999) is not none and demonstration.lesson_at(26000) is none
   demonstration.notice(:slap_kick)
   expect demonstration.lesson_at(9999) is not none and demonstration.lesson_at(10000) is none
+}
+
+// The steps that are named in five minutes of following a recipe by hand.
+fn drummed_by_hand(recipe: Lesson, error: fn(Int) -> Int) -> List<Step> {
+  var show = Show(), named = List<Step>()
+  for beat in 1..=5 * recipe.pulse.tempo {
+    due = 1000 + beat * recipe.pulse.period() + error(beat)
+    named += show.advance(recipe.hold, due - show.dance.time).calls.map(call => call.step)
+    _ = show.tap(recipe.pulse.finger)
+  }
+
+  named
+}
+
+test "drummed some 15 ms off the beat, these recipes bring their own step most often" {
+  set_time_limit(240s)
+  step = each(Step.cramp_roll, :slap_kick, :mule_kick)
+  var dice = random.new(1)
+  is_normal = each(true, false)
+  errors = List.filled_by(1101, _ => if is_normal {
+    (15.0 * dice.normal()).round().to_int_clamped()
+  } else {
+    dice.between(-15, 15)
+  })
+
+  named = drummed_by_hand(lesson_for(step), beat => errors[beat])
+  own = named.count(danced => danced == step)
+  expect own > 100
+  for other in Step.all {
+    expect other == step or named.count(danced => danced == other) < own
+  }
 }
