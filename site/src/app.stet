@@ -28,6 +28,9 @@ claim never uses band.play except [performance.tap_aloud, performance.advance_al
 claim never uses Dance.tap except [performance.tap_aloud, performance.advance_aloud]
 claim never uses Dance.tick except [performance.advance_aloud]
 
+// He jumps only when a replay begins.
+claim never uses Dance.jump_to except [performance.play_again]
+
 // Only the player's own keys, pads, clicks and slider change their finger and tempo.
 claim never uses beat.set_finger except [keys.press, controls.Pads, Stage]
 claim never uses beat.set_tempo except [controls.Options]

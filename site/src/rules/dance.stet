@@ -3,7 +3,7 @@ import json { Json }
 import ./contact { Tap }
 import ./doll { Doll }
 import ./hold { Hold }
-import ./plank { Approach, Knock, Plank }
+import ./plank { Approach, Knock, Plank, Source }
 
 const tick_seconds = 0.001
 
@@ -146,24 +146,62 @@ pub fn Dance.tick(edit self, hold: Hold) -> List<Knock> {
     result.is_empty() and identical(@doll, old @doll) and identical(@plank, old @plank)
   }
 
+  // The clock has no say in which knocks come, or in how he moves.
+  claim result.map(sound_of).strictly_sorted(comes_first)
+  claim identical(
+    (@doll, @plank),
+    swung(old @doll, old @plank, result.map(sound_of), hold, old @time - @last_played),
+  )
+
   if hold != @held { @last_played = @time }
   @held = hold
 
   knocks = @listen()
   alone = @time - @last_played
   if alone < resting_after {
-    for knock in knocks {
-      if knock.source is :foot(sole) { @doll.jolt(sole.side, knock.force) }
-    }
-
-    if alone > settling_after { @doll.slow(drag(alone) * tick_seconds) }
-    @doll.advance(hold, edit @plank, tick_seconds)
-    @plank.spring(tick_seconds)
+    swing(edit @doll, edit @plank, knocks.map(sound_of), hold, alone)
   }
 
   @time += 1
   @history = proof_only(@history + knocks)
   knocks
+}
+
+// A knock, apart from its time.
+data Sound { source: Source, x: F64, force: F64, head_start: Int }
+
+fn sound_of(knock: Knock) -> Sound {
+  Sound { source: knock.source, x: knock.x, force: knock.force, head_start: knock.head_start }
+}
+
+// Landings at the very same moment go in the order of `contact.all`.
+spec fn comes_first(a: Sound, b: Sound) -> Bool {
+  a.head_start > b.head_start or (a.head_start == b.head_start and rank(a.source) < rank(b.source))
+}
+
+spec fn rank(source: Source) -> Int {
+  if source is :foot(sole) { 2 * Int(sole.side) + Int(sole.part) } else { -1 }
+}
+
+fn swing(edit doll: Doll, edit board: Plank, sounds: [Sound], hold: Hold, alone: Int) {
+  for sound in sounds {
+    if sound.source is :foot(sole) { doll.jolt(sole.side, sound.force) }
+  }
+
+  if alone > settling_after { doll.slow(drag(alone) * tick_seconds) }
+  doll.advance(hold, edit board, tick_seconds)
+  board.spring(tick_seconds)
+}
+
+fn swung(
+  take doll: Doll,
+  take board: Plank,
+  sounds: [Sound],
+  hold: Hold,
+  alone: Int,
+) -> (Doll, Plank) {
+  if alone < resting_after { swing(edit doll, edit board, sounds, hold, alone) }
+  (doll, board)
 }
 
 fn drag(alone: Int) -> F64 {
@@ -173,6 +211,7 @@ fn drag(alone: Int) -> F64 {
 fn Dance.listen(edit self) -> List<Knock> {
   claim every knock in result { (old self).accounts_for(knock) }
   claim is_in_landing_order(result, (old self).landings())
+  claim result.map(sound_of).strictly_sorted(comes_first)
 
   var knocks = List<Knock>()
   for i in 0..contact.all.size {
@@ -181,6 +220,51 @@ fn Dance.listen(edit self) -> List<Knock> {
     @last_gaps[i] = @plank.gap_below(sole.spot)
   }
 
+  spec found = knocks
+  prove every j in 0..found.size {
+    every i in 0..j { rank(found[i].source) < rank(found[j].source) }
+  }
+
   knocks.sort_by(knock => -knock.head_start)
+  prove every j in 0..knocks.size {
+    every i in 0..j { comes_first(sound_of(knocks[i]), sound_of(knocks[j])) }
+  }
+
   knocks
+}
+
+// The two differ only in their clocks.
+spec fn are_alike(a: Dance, b: Dance) -> Bool {
+  identical(a.snapshot(), b.snapshot()) and a.time - a.last_played == b.time - b.last_played
+}
+
+fn tapped(take dance: Dance, tap: Tap) -> (Dance, Knock) {
+  knock = dance.tap(tap)
+  (dance, knock)
+}
+
+fn ticked(take dance: Dance, hold: Hold) -> (Dance, List<Knock>) {
+  knocks = dance.tick(hold)
+  (dance, knocks)
+}
+
+// A snapshot leaves nothing out: from a tap on, two dances with the same one are alike.
+pub proof fn a_tap_makes_them_alike(a: Dance, b: Dance, tap: Tap) {
+  require identical(a.snapshot(), b.snapshot())
+  claim are_alike(tapped(a, tap).0, tapped(b, tap).0)
+  claim identical(sound_of(tapped(a, tap).1), sound_of(tapped(b, tap).1))
+}
+
+// And for as long as they're held alike, they stay so, and make the same knocks.
+pub proof fn they_stay_alike(a: Dance, b: Dance, hold: Hold) {
+  require are_alike(a, b)
+
+  spec (ours, theirs) = (ticked(a, hold).1, ticked(b, hold).1)
+  claim are_alike(ticked(a, hold).0, ticked(b, hold).0)
+  claim identical(ours.map(sound_of), theirs.map(sound_of))
+
+  prove identical(a.landings().map(sound_of), b.landings().map(sound_of))
+  proof permutation_map(ours, a.landings(), sound_of)
+  proof permutation_map(theirs, b.landings(), sound_of)
+  proof permutation_sorted(ours.map(sound_of), theirs.map(sound_of), comes_first)
 }

@@ -1,7 +1,7 @@
 // The player's taps and time pass through the recorder on their way to the show.
 import ./contact { Tap }
 import ./hold { Hold }
-import ./recording { Recording }
+import ./recording { Recording, Stroke }
 import ./show { Events, Pulse, Show }
 
 // A recording ends by itself at this many milliseconds, or once he's been left alone for this many.
@@ -20,6 +20,20 @@ pub fn Recorder.stop(edit self) -> Recording? {
 }
 
 pub fn Recorder.tap(edit self, edit show: Show, finger: Tap) -> Events {
+  claim result.knocks.size == 1 and result.knocks[0].source == :hand(finger)
+  claim identical(show.dance.history, old show.dance.history + result.knocks)
+  claim show.dance.time == old show.dance.time
+
+  // A recording opens with things just as they stood before its first tap, and gets every tap.
+  claim match old self {
+    :waiting => self is :running(made)
+      and identical(made, Recording(old show.opening(), finger))
+      and show.is_fresh()
+    :running(before) => self is :running(made)
+      and made.strokes == before.strokes + [Stroke { at: before.length, finger }]
+    :off | :ended(_) => identical(self, old self)
+  }
+
   if edit self is :running(made) {
     made.add_tap(finger)
   } else if self is :waiting {
@@ -38,6 +52,13 @@ pub fn Recorder.advance(
   milliseconds: Int,
   pulse: Pulse? = none,
 ) -> Events {
+  claim identical(show.dance.history, old show.dance.history + result.knocks)
+
+  // No hand is heard unless one is keeping the beat.
+  claim every knock in result.knocks {
+    knock.source is :foot(_) or (pulse is some(steady) and knock.source == :hand(steady.finger))
+  }
+
   if self is :off { return show.advance(hold, milliseconds, pulse: pulse) }
 
   var events = Events {}
@@ -50,6 +71,19 @@ pub fn Recorder.advance(
 }
 
 fn Recorder.tick(edit self, edit show: Show, hold: Hold) -> Events {
+  claim identical(show.dance.history, old show.dance.history + result.knocks)
+  claim every knock in result.knocks { knock.source is :foot(_) }
+
+  // The recording gets this millisecond, with the hold that he danced it in and its steps.
+  claim if old self is :running(before) {
+    self is :running(made) | :ended(made)
+      and made.length == before.length + 1
+      and made.steps == before.steps + result.calls.size
+      and made.hold_at(before.length) == hold
+      and (self is :ended(_))
+        == (made.length >= 120000 or show.dance.time - show.dance.last_played >= 5000)
+  }
+
   events = show.advance(hold, 1)
   if edit self is :running(made) {
     made.add_moment(hold, events.calls.size)

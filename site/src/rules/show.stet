@@ -86,15 +86,17 @@ pub Opening is Json
 pub fn Show.opening(self) -> Opening { Opening { dance: @dance.snapshot(), is_flying: @is_flying } }
 
 // No step will be made of moves from both sides of this moment.
+pub spec fn Show.is_fresh(self) -> Bool { @caller.is_fresh() }
+
 pub fn Show.start_afresh(edit self) {
-  claim @caller.is_fresh() and identical(self, Show { ..old self, caller: @caller })
+  claim @is_fresh() and identical(self, Show { ..old self, caller: @caller })
 
   @caller.start_afresh()
 }
 
 // Puts him and the plank back as they were, with no knock, and starts afresh from there.
 pub fn Show.jump_to(edit self, opening: Opening) {
-  claim identical(@opening(), opening) and @caller.is_fresh()
+  claim identical(@opening(), opening) and @is_fresh()
   claim @dance.time == old @dance.time and identical(@dance.history, old @dance.history)
 
   @dance.jump_to(opening.dance)
