@@ -1,6 +1,6 @@
 import test_tabs { BrowserTab, css, wait }
 import ./dances { listed, open_slowly, record_a_tap, sign }
-import ./listening { FakeSpeaker, taps_heard }
+import ./listening { FakeSpeaker, footfalls_heard, taps_heard }
 import ./speaker { Speaker }
 
 with test_tabs, Speaker = FakeSpeaker {}
@@ -156,4 +156,19 @@ test "something stored that isn't a dance is left alone, and hides no other" {
   record_a_tap(tab)
   expect listed(tab) == ["Dance 2", "Dance 1"]
     and tab.stored_file("plank-doll.dances/odd") is not none
+}
+
+const kept_dance: [u8] = embed "kept_dance.json"
+
+// A dance is kept as taps, so any change to how he moves spoils those that people already have.
+test "a dance that was kept by the first version that could record still plays the same" {
+  tab = open_slowly()
+  tab.store_file("plank-doll.dances/old", kept_dance)
+  tab.reload()
+  expect tab.texts(css("#dances li :is(h3, p)")) == ["Old jig", "0:03 · 2 steps"]
+  wait(100ms)
+  tab.click("Play Old jig")
+  wait(3200ms)
+  expect tab.texts(css("#tape small")) == ["Running shuffle", "Heel kick"]
+  expect footfalls_heard().last()?.x == 731.3766039217566
 }
