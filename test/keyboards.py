@@ -30,3 +30,22 @@ with open_page("frames.js") as tab:
     for layout, row in HOME_ROWS.items():
         struck = [pads_struck(tab, key, place) for key, place in zip(row, PLACES)]
         assert struck == PADS, f"{layout}: the home row strikes {struck}"
+
+# Each is a keyboard, a key and its place, then the pads that it strikes and whether it records.
+R_KEYS = [
+    ("US", "r", "KeyR", [], True),
+    ("Dvorak", "r", "KeyO", [], True),
+    ("Dvorak", "p", "KeyR", [], False),
+    ("Colemak", "r", "KeyS", ["Pat"], False),
+    ("Russian", "к", "KeyR", [], True),
+]
+
+with open_page("frames.js") as tab:
+    tab.run("untilDrawn()")
+    tab.run("untilShown('#dances > p')")
+    for layout, key, place, pads, records in R_KEYS:
+        for is_first_press in [True, False]:
+            assert pads_struck(tab, key, place) == pads, f"{layout}: {key} strikes the wrong pad"
+            label = tab.run("document.querySelector('.record').textContent")
+            is_recording = label == "Stop recording"
+            assert is_recording == (records and is_first_press), f"{layout}: {key} leaves {label}"

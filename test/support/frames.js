@@ -11,6 +11,11 @@
     await giveFrame(0);
   };
 
+  window.untilShown = async selector => {
+    while (!document.querySelector(selector)) await pause();
+    return document.querySelector(selector).textContent;
+  };
+
   window.giveFrame = async milliseconds => {
     now += milliseconds;
     for (const callback of waiting.splice(0)) callback(now);

@@ -1,0 +1,58 @@
+#!/usr/bin/env python3
+"""Records the longest dance in the built page, and replays it from the browser's real storage."""
+import sys
+
+sys.dont_write_bytecode = True
+from support.chromium import open_page
+
+# Gives frames for this long, and notes how he's drawn at each second. A dance is so touchy that the
+# least difference shows there. With `wanders`, the pointer moves in every frame.
+DANCE = """async (seconds, frame, wanders) => {
+  const stage = document.querySelector("#stage"), box = stage.getBoundingClientRect(), poses = [];
+  for (let time = frame; time <= 1000 * seconds; time += frame) {
+    if (wanders) stage.dispatchEvent(new PointerEvent("pointermove", {
+      bubbles: true,
+      clientX: box.x + box.width * (0.645 + 0.2 * Math.sin(time / 700)),
+      clientY: box.y + box.width * (0.32 + 0.12 * Math.sin(time / 430)),
+    }));
+    await giveFrame(frame);
+    if (time % 1000 === 0) poses.push(document.querySelector("#doll").outerHTML);
+  }
+  return poses;
+}"""
+
+
+def play_first_dance(tab):
+    tab.run("untilShown('#dances li')")
+    tab.run("document.querySelector('[aria-label=\"Play Dance 1\"]').click()")
+
+
+with open_page("frames.js") as tab:
+    tab.run("untilDrawn()")
+    tab.run("untilShown('#dances > p')")
+    tab.run("flipSwitch('Sound')")
+    tab.press("r")
+    tab.run("flipSwitch('Keep the beat')")
+    danced = tab.run(f"({DANCE})(120, 40, true)")
+    assert tab.run("untilShown('#dances li p')").startswith("2:00 · ")
+    assert len(set(danced)) == 120
+
+    # The page holds up a reload for as long as it has something left to save.
+    while not tab.run("dispatchEvent(new Event('beforeunload', { cancelable: true }))"):
+        tab.run("giveFrame(0)")
+    tab.send("Page.reload")
+    tab.wait_for(lambda message: message.get("method") == "Page.loadEventFired")
+    tab.run("untilDrawn()")
+    play_first_dance(tab)
+    assert tab.run(f"({DANCE})(120, 50, false)") == danced, "the replay is another dance"
+
+with open_page("frames.js", "no_storage.js") as tab:
+    tab.run("untilDrawn()")
+    tab.run("untilShown('#dances > p')")
+    tab.press("r")
+    tab.press("f")
+    danced = tab.run(f"({DANCE})(2, 50, true)")
+    tab.press("r")
+    assert "wasn't saved" in tab.run("untilShown('#dances .alert')")
+    play_first_dance(tab)
+    assert tab.run(f"({DANCE})(2, 50, false)") == danced, "an unsaved dance doesn't play"
