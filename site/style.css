@@ -45,6 +45,9 @@ h1 { font-size: 1.9rem; letter-spacing: 0 }
 /* At the bottom of the window, a toast would cover the controls. */
 .toasts { --toasts-inset: 0.5rem 0.5rem auto auto }
 
+/* A dance's name may be one long word. */
+dialog.confirm { overflow-wrap: anywhere }
+
 button svg { fill: currentColor }
 
 .for-touch { display: none }

@@ -57,10 +57,10 @@ view Page() {
     <div class="instrument">
       <div id="proscenium">
         <Stage/>
+        <prompt.RecordingSign/>
         <notation.Discoveries steps={performance.new_steps}/>
         <notation.Caption runs={performance.runs} now={performance.show.dance.time}/>
         <Prompt/>
-        <prompt.RecordingSign/>
         <p id="stance">{performance.hold.description()}</p>
       </div>
       <notation.Tape transcript={performance.transcript}/>

@@ -182,8 +182,13 @@ test "Play and Loop bring the stage into view, and a wide name covers no foot or
   for key in ["down", "down", "down", "down", "left", "left", "r", "f", "r"] { tab.press(key) }
   name = "W".repeat(40)
   tab.tap("Rename Dance 1")
+  for key in ["f", "r", "left", "a"] { tab.press(key) }
+  expect tab.value("Name") == "far"
   tab.type("Name", name)
   tab.press("enter")
+  tab.tap("Delete {name}")
+  expect not tab.overflows_horizontally(css("dialog"))
+  tab.tap("Keep it")
   listed = tab.bounding_box(css("#dances h3"))
   expect not boxes(tab, "button, input").any(control => control.overlaps(listed))
   expect not tab.overflows_horizontally(css("html, #dances h3"))
