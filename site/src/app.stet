@@ -13,6 +13,7 @@ import ./progress
 import ./prompt { Prompt }
 import ./repertoire
 import ./rules/dance { Dance }
+import ./rules/replay { Replay }
 import ./speaker { Speaker }
 import ./stage { Stage }
 import ./web_audio { WebAudio }
@@ -28,8 +29,8 @@ claim never uses band.play except [performance.tap_aloud, performance.advance_al
 claim never uses Dance.tap except [performance.tap_aloud, performance.advance_aloud]
 claim never uses Dance.tick except [performance.advance_aloud]
 
-// He jumps only when a replay begins.
-claim never uses Dance.jump_to except [performance.play_again]
+// He jumps only when a replay begins, and when its dance comes in after a count.
+claim never uses Dance.jump_to except [performance.play_again, Replay.count_in]
 
 // Only the player's own keys, pads, clicks and slider change their finger and tempo.
 claim never uses beat.set_finger except [keys.press, controls.Pads, Stage]

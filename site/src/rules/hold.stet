@@ -36,7 +36,9 @@ pub fn Hold.nudged(self, up: Int, forward: Int) -> Hold {
 }
 
 // From this height up, not even a thump reaches his toes.
-pub fn Hold.is_out_of_reach(self) -> Bool { @height >= 85 }
+pub const out_of_reach = Hold { height: 85 }
+
+pub fn Hold.is_out_of_reach(self) -> Bool { @height >= out_of_reach.height }
 
 pub fn Hold.description(self) -> Text { "{height_in_words(@height)}, {lean_in_words(@lean)}" }
 

@@ -68,17 +68,21 @@ pub fn Recording.hold_at(self, moment: Int) -> Hold {
   if made == 0 { @opening.dance.hold() } else { @shifts[made - 1].hold }
 }
 
+// The median gap between taps.
+pub fn Recording.beat(self) -> Int {
+  gaps = List
+    .filled_by(@strokes.size - 1, i => @strokes[i + 1].at - @strokes[i].at)
+    .filter(gap => gap >= shortest_beat)
+    .sorted()
+  if gaps.is_empty() { usual_beat } else { gaps[gaps.size / 2] }
+}
+
 // A round of a loop ends one beat after the last tap, wherever the recording ended.
 pub fn Recording.round_length(self) -> Int {
   // A round leaves out no tap, and its last is never on top of the next round's first.
   claim every stroke in @strokes { stroke.at + 100 <= result }
 
-  gaps = List
-    .filled_by(@strokes.size - 1, i => @strokes[i + 1].at - @strokes[i].at)
-    .filter(gap => gap >= shortest_beat)
-    .sorted()
-  beat = if gaps.is_empty() { usual_beat } else { gaps[gaps.size / 2] }
-  @strokes[@strokes.size - 1].at + beat
+  @strokes[@strokes.size - 1].at + @beat()
 }
 
 // Such as "0:07", rounded down.

@@ -1,18 +1,33 @@
 // Plays a recording again. A replay only drums and holds the stick, as the player did, so the doll
 // still has to dance it for himself.
+import ./count { Count }
 import ./recording { Recording }
 import ./show { Events, Show }
 
 // `moment` is how far into the recording it has got. A loop goes back to the top after a `round`.
-pub type Replay { recording: Recording, round: Int?, moment: Int = 0 }
+// It waits at the top for as long as it has a `count`.
+pub type Replay { recording: Recording, round: Int?, pub readonly count: Count?, moment: Int = 0 }
 
-pub fn Replay.start(recording: Recording, edit show: Show, is_loop: Bool) -> Replay {
-  claim identical(show.opening(), recording.opening) and show.is_fresh()
-  claim identical(show.dance.history, old show.dance.history)
+pub fn Replay.start(
+  recording: Recording,
+  edit show: Show,
+  is_loop: Bool,
+  is_counted_in: Bool = false,
+) -> Replay {
+  claim if not is_counted_in { identical(show.opening(), recording.opening) }
+  claim show.is_fresh() and identical(show.dance.history, old show.dance.history)
+
+  round = if is_loop { some(recording.round_length()) } else { none }
+  if is_counted_in {
+    return Replay { recording, round, count: Count.start(recording.beat(), edit show) }
+  }
 
   show.jump_to(recording.opening)
-  Replay { recording, round: if is_loop { recording.round_length() } else { none } }
+  Replay { recording, round, count: none }
 }
+
+// How many milliseconds there are until the dance comes in.
+pub fn Replay.count_left(self) -> Int { @count?.left() else 0 }
 
 // A tap can come at the very end, so that moment has to be played too.
 pub fn Replay.is_over(self) -> Bool { @round is none and @moment > @recording.length }
@@ -23,7 +38,24 @@ pub fn Replay.advance(edit self, edit show: Show, milliseconds: Int) -> Events {
   claim show.dance.time == old show.dance.time + max(milliseconds, 0)
 
   var events = Events {}
-  for _ in 0..milliseconds { events.add(@tick(edit show)) }
+  for _ in 0..milliseconds {
+    events.add(if @count is none { @tick(edit show) } else { @count_in(edit show) })
+  }
+
+  events
+}
+
+// One millisecond of the count. The last leaves things as a replay with no count begins.
+pub fn Replay.count_in(edit self, edit show: Show) -> Events {
+  var counting = @count else panic("there's no count")
+  events = counting.tick(edit show)
+  if counting.left() > 0 {
+    @count = counting
+  } else {
+    @count = none
+    show.jump_to(@recording.opening)
+  }
+
   events
 }
 

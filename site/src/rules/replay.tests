@@ -111,3 +111,42 @@ test "each round moves the stick as recorded, and leaves out the moves after its
     expect show.dance.held == if time % 500 < 250 { first } else { second }
   }
 }
+
+// The moments of the taps in a counted replay's first eight seconds.
+fn counted_taps(moments: [Int]) -> List<Int> {
+  var show = Show()
+  made = recorded(moments.map(at => (at, Tap.thump)), moments[moments.size - 1])
+  var replay = Replay.start(made, edit show, false, is_counted_in: true)
+  knocks = replay.advance(edit show, 8000).knocks
+  knocks.filter(knock => knock.source is :hand(_)).map(knock => knock.time)
+}
+
+test counted_taps {
+  [0, 400, 800, 1400] => [0, 400, 800, 1200, 1600, 2000, 2400, 3000]
+  [0]                 => [0, 500, 1000, 1500, 2000]
+  [0, 3000]           => [0, 1000, 2000, 3000, 4000, 7000]
+  [0, 1001]           => [0, 1000, 2000, 3000, 4000, 5001]
+  [0, 0, 99]          => [0, 500, 1000, 1500, 2000, 2000, 2099]
+  [0, 100]            => [0, 100, 200, 300, 400, 500]
+}
+
+test "after its count, a replay or a loop is just what it is with none, at any frame rate" (
+  acts: Acts,
+  before: (Hold, Pulse, u8),
+  is_loop: Bool,
+  frame: u8,
+) {
+  set_time_limit(120s)
+  ending: List<Act> = [:tap(:thump), :frame(200), :tap(:pat)]
+  var show = played(before.0, before.1, 2 * Int(before.2)), plain_show = copy show
+  (made, _) = performed(show, acts + ending)
+  start = show.dance.time
+  var replay = Replay.start(made, edit show, is_loop, is_counted_in: true), events = Events {}
+  downbeat = start + replay.count_left()
+  while show.dance.time < downbeat + 1000 { events.add(replay.advance(edit show, Int(frame) + 1)) }
+
+  var plain = Replay.start(made, edit plain_show, is_loop)
+  expected = plain.advance(edit plain_show, show.dance.time - downbeat)
+  expect account(events, downbeat)[4..] == account(expected, start)
+  expect replay.is_over() == plain.is_over()
+}

@@ -109,6 +109,9 @@ pub fn Show.has_missed_a_tap(self) -> Bool {
   @unmet_tap is some(time) and @dance.time - time >= missing_after
 }
 
+// The taps so far weren't meant to reach him.
+pub fn Show.excuse_missed_taps(edit self) { @unmet_tap = none }
+
 pub fn Show.tap(edit self, finger: Tap) -> Events {
   claim result.knocks.size == 1 and result.knocks[0].source == :hand(finger)
   claim result.moves.is_empty() and result.calls.is_empty() and identical(@caller, old @caller)
