@@ -59,10 +59,11 @@ view Page() {
       <div id="proscenium">
         <Stage/>
         <prompt.RecordingSign/>
+        <prompt.CountNumber/>
         <notation.Discoveries steps={performance.new_steps}/>
         <notation.Caption runs={performance.runs} now={performance.show.dance.time}/>
         <Prompt/>
-        <p id="stance">{performance.hold.description()}</p>
+        <p id="stance">{performance.stance}</p>
       </div>
       <notation.Tape transcript={performance.transcript}/>
       <div class="controls">

@@ -210,3 +210,26 @@ test "Play and Loop bring the stage into view, and a wide name covers no foot or
     expect not boxes(tab, ".leg .tip").any(foot => foot.overlaps(hint))
   }
 }
+
+test "at each size, the count's number is large and in view, and covers no foot, control or word" {
+  set_time_limit(240s)
+  (width, height) = each((1366, 768), (390, 800), (844, 390), (667, 375))
+  tab = open_phone(width, height)
+  wait(100ms)
+  for key in ["r", "f", "r"] { tab.press(key) }
+  tab.tap("Count me in")
+  tab.scroll_by(css("#dances h2"), 0.0, 2000.0)
+  expect tab.bounding_box(css("#proscenium")).y < -10.0
+  tab.tap("Loop Dance 1")
+  stage = tab.bounding_box(css("#proscenium"))
+  expect stage.y > -1.0 and stage.y + stage.height < F64(height) + 1.0
+  for time in 0..2000 by 250 {
+    expect tab.texts(css("#count")) == ["{time / 500 + 1}"]
+    number = tab.bounding_box(css("#count"))
+    expect number.height > 72.0 and number.y > stage.y
+    expect number.x + number.width < stage.x + stage.width
+    others = "#doll, button, input, #recording span, #caption *, #discoveries *, #prompt p, #stance"
+    expect not boxes(tab, others).any(box => box.overlaps(number))
+    wait(250ms)
+  }
+}

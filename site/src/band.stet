@@ -25,14 +25,15 @@ pub spec fn has_played(knocks: [Knock], start: Int) -> Bool {
 }
 
 // A frame's knocks are each delayed by how long after its `start` they fell, to keep their rhythm.
-pub fn play(knocks: [Knock], start: Int) {
+// The tune follows no tap in its first `tune_after` milliseconds.
+pub fn play(knocks: [Knock], start: Int, tune_after: Int = 0) {
   claim if old @has_sound { has_played(knocks, start) } else { Speaker.knock never called }
 
   if not @has_sound { return }
   for knock in knocks {
     delay = knock.time - start
     speaker.sound(knock, delay)
-    if @has_tune and knock.source is :hand(_) {
+    if @has_tune and knock.source is :hand(_) and delay >= tune_after {
       for note in @accompanist.follow(knock.time) {
         Speaker.note(tune.Note { ..note, delay: delay + note.delay })
       }

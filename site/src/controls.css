@@ -19,8 +19,8 @@
 .pad.lit { translate: 0 3px; background: #ffe3ac; box-shadow: 0 1px 0 #7b4a25 }
 
 .options { display: flex; flex-wrap: wrap; align-items: center; gap: 8px 16px }
-.options label { display: flex; align-items: center; gap: 6px; white-space: nowrap }
-.options input { margin-block: 0; align-self: center }
+label { display: flex; align-items: center; gap: 6px; white-space: nowrap }
+input { margin-block: 0; align-self: center }
 .tempo input { width: 6rem }
 .tempo span { width: 4em; color: var(--faint); font-variant-numeric: tabular-nums }
 

@@ -1,5 +1,6 @@
 section { padding: 12px 8px 8px; border-radius: 12px; background: var(--panel) }
-h2 { padding-left: 8px; font: 700 1.4rem var(--font-heading); letter-spacing: 0 }
+header { display: flex; flex-wrap: wrap; align-items: center; justify-content: space-between; gap: 4px 12px; padding: 0 8px 4px }
+h2 { margin: 0; font: 700 1.4rem var(--font-heading); letter-spacing: 0 }
 p:not(.alert) { color: var(--faint) }
 p { margin: 0; font-size: 0.8rem }
 section > p { margin: 6px 8px; font-size: 0.9rem }

@@ -2,13 +2,19 @@
 import browser
 import icons { Icon }
 import widgets/dialog
+import ./controls { Switch }
 import ./performance
 import ./repertoire { Listing }
 import ./rules/names { longest_name }
 
+var counts_in = false
+
 pub view Dances() {
   <section id="dances" aria-label="Your dances">
-    <h2>"Your dances"</h2>
+    <header>
+      <h2>"Your dances"</h2>
+      <Switch label="Count me in" is_on={@counts_in} on.flip={@counts_in = value}/>
+    </header>
     if repertoire.listings.is_empty() and not repertoire.is_loading {
       <p>"None yet. Press Record, and then drum."</p>
     }
@@ -111,6 +117,6 @@ action ask_to_delete(listing: Listing) {
 }
 
 fn play(id: Str, is_loop: Bool) {
-  performance.play_again(id, is_loop)
+  performance.play_again(id, is_loop, @counts_in)
   Window.scroll_into_view("proscenium")
 }

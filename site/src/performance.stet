@@ -43,6 +43,10 @@ data Encore { id: Text, name: Text, replay: Replay }
 var encore: Encore? = none
 pub live replayed_id = @encore?.id
 pub live replayed_name = @encore?.name
+pub live count_number = @encore?.replay.count?.number()
+
+// During a count, `hold` is already the dance's, so that's where he's lowered to if it's cut short.
+pub live stance = (if @count_number is none { @hold } else { @show.dance.held }).description()
 
 // Whether the page has the stick, for a demonstration or a replay.
 pub live is_showing = @demonstration is not none or @encore is not none
@@ -87,16 +91,16 @@ pub fn demonstrate(number: Number) {
   if number is :one_step(step) { @practicing = step }
 }
 
-pub fn play_again(id: Str, is_loop: Bool) {
+pub fn play_again(id: Str, is_loop: Bool, is_counted_in: Bool) {
   kept = repertoire.find(id) else return
   start_showing()
   @encore = Encore {
     id,
     name: kept.name,
-    replay: Replay.start(kept.recording, edit @show, is_loop),
+    replay: Replay.start(kept.recording, edit @show, is_loop, is_counted_in: is_counted_in),
   }
 
-  @hold = @show.dance.held
+  @hold = kept.recording.opening.dance.hold()
 }
 
 fn start_showing() {
@@ -169,7 +173,7 @@ fn advance(milliseconds: Int) {
   if @recorder is :ended(_) { stop_recording() }
   if edit @encore is some(playing) {
     if repertoire.name_of(playing.id) is some(name) { playing.name = name }
-    @hold = @show.dance.held
+    if playing.replay.count is none { @hold = @show.dance.held }
     if playing.replay.is_over() { stop_showing() }
   }
 }
@@ -201,6 +205,7 @@ fn advance_aloud(
   claim if old band.has_sound { is_all_heard(old act.dance, act.dance) }
 
   start = act.dance.time
+  count_left = again?.replay.count_left() else 0
   was_waiting = deck is :waiting
   events = if edit again is some(playing) {
     playing.replay.advance(edit act, milliseconds)
@@ -209,7 +214,7 @@ fn advance_aloud(
   }
 
   if was_waiting and deck is not :waiting { band.from_the_top() }
-  band.play(events.knocks, start)
+  band.play(events.knocks, start, tune_after: count_left)
   events
 }
 

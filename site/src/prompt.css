@@ -15,6 +15,9 @@ button { flex: none; pointer-events: auto }
 #recording span { display: block; padding: 0 0.6em; border-radius: 4px; background: var(--cream); color: #33200f }
 #recording .running { background: #c2362b; color: #fff }
 
+/* It's under that sign, and to the right of where he hangs for a count. */
+#count { position: absolute; top: 14cqw; right: 4cqw; width: 16cqw; font: 700 22cqw / 1 var(--font-heading); font-variant-numeric: lining-nums; text-align: center; pointer-events: none }
+
 @media (max-width: 40rem) and ((orientation: portrait) or (height > 32rem)) {
   .welcome { top: 9cqw; font-size: 6.4cqw }
   #prompt { position: static; gap: 10px; height: 3.25rem; padding: 0 8px; background: var(--panel); font-size: 0.8rem }

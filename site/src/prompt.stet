@@ -52,3 +52,8 @@ pub view RecordingSign() {
     }
   </p>
 }
+
+// It isn't announced, since a screen reader would talk over the count, and lag behind it.
+pub view CountNumber() {
+  if performance.count_number is some(number) { <p id="count">"{number}"</p> }
+}
