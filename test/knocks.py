@@ -70,3 +70,24 @@ with open_page("frames.js", "studio.js") as tab:
 
 assert len(with_tune) == 1, "the tune adds a knock of its own"
 assert with_tune[0]["energy"] > 1.05 * taps[0]["energy"], "the tune is inaudible"
+
+
+def counted_in(frames):
+    """Records a Tick, and at once plays it with a count. Every note falls with that first Tick."""
+    with open_page("frames.js", "studio.js") as tab:
+        tab.run("untilDrawn()")
+        tab.run("untilShown('#dances > p')")
+        for key in "rar":
+            tab.press(key)
+        tab.run("flipSwitch('Count me in')")
+        tab.run("document.querySelector('[aria-label=\"Play Dance 1\"]').click()")
+        for _ in range(frames):
+            tab.run("giveFrame(50)")
+        return tab.run("recording()")
+
+
+count = counted_in(40)
+assert len(count) == 5, f"a count has {len(count) - 1} knocks"
+for knock in count:
+    assert abs(knock["energy"] / taps[0]["energy"] - 1) < 0.01, f"not a Tick alone: {knock}"
+assert counted_in(41)[0]["energy"] > 1.05 * taps[0]["energy"], "the tune is lost after a count"

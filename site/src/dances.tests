@@ -551,6 +551,17 @@ test "with the sound off, the numbers show and nothing is heard" {
   expect (knocks_heard(), melody_heard()) == heard
 }
 
+test "only a count cuts off the notes that are still to come" {
+  tab = with_count([("f", 50ms)])
+  tab.click("Watch a dance")
+  tab.click("Loop Dance 1")
+  expect Speaker.hush.calls.size == 1
+  wait(3s)
+  tab.click("Count me in")
+  tab.click("Play Dance 1")
+  expect Speaker.hush.calls.size == 1
+}
+
 test "a count waits while its tab is hidden" {
   tab = with_count([("f", 1s)])
   tab.click("Play Dance 1")

@@ -10,6 +10,7 @@ pub FakeSpeaker is Speaker {
   fn wake(self) {}
   fn knock(self, _blow: Blow, _delay: Int) {}
   fn note(self, _note: Note) {}
+  fn hush(self) {}
 }
 
 pub fn knocks_heard() -> List<Blow> { Speaker.knock.calls.map(call => call.args.blow) }

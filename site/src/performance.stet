@@ -94,6 +94,7 @@ pub fn demonstrate(number: Number) {
 pub fn play_again(id: Str, is_loop: Bool, is_counted_in: Bool) {
   kept = repertoire.find(id) else return
   start_showing()
+  if is_counted_in { Speaker.hush() }
   @encore = Encore {
     id,
     name: kept.name,

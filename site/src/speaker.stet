@@ -9,6 +9,9 @@ pub port Speaker {
   wake()
   knock(blow: Blow, delay: Int)
   note(note: Note)
+
+  // Silences the notes that have been sent, whether or not they've begun.
+  hush()
 }
 
 // Only the plank can make a Knock, and app.stet claims that this is the only way to sound one.

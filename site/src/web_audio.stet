@@ -9,8 +9,8 @@ import ./speaker { Speaker }
 const echo_seconds = 0.7
 const waking_time = 300ms
 
-// Everything that sounds is connected to `input`.
-data Room { context: AudioContext, input: AudioNode }
+// Everything that sounds is connected to `input`, and the notes go by way of `squeezebox`.
+data Room { context: AudioContext, input: AudioNode, squeezebox: GainNode }
 
 var room: Room? = none
 var woken_at: Moment? = none
@@ -21,6 +21,7 @@ pub WebAudio is Speaker {
   fn wake(self) { wake_room() }
   fn knock(self, blow: Blow, delay: Int) { play_knock(blow, delay) }
   fn note(self, note: Note) { play_note(note) }
+  fn hush(self) { hush_notes() }
 }
 
 fn wake_room() {
@@ -32,7 +33,7 @@ fn wake_room() {
 }
 
 fn play_knock(blow: Blow, delay: Int) {
-  Room { context, input } = audible_room() else return
+  Room { context, input, .. } = audible_room() else return
   samples = timbre.samples(blow)
   buffer = AudioBuffer(length: samples.size, sample_rate: timbre.sample_rate)
   buffer.copy_to_channel(samples, 0)
@@ -46,7 +47,7 @@ fn play_knock(blow: Blow, delay: Int) {
 // A squeezebox has two reeds for each note, a little out of tune with each other. They swell in and
 // out, so a note is never mistaken for a knock.
 fn play_note(note: Note) {
-  Room { context, input } = audible_room() else return
+  Room { context, squeezebox, .. } = audible_room() else return
   start = context.current_time + F64(note.delay) / 1000.0
   release = start + 0.8 * F64(note.length) / 1000.0
   casing =
@@ -55,7 +56,7 @@ fn play_note(note: Note) {
   bellows.gain.set_target_at_time(if note.is_melody { 0.02 } else { 0.009 }, start, 0.012)
   bellows.gain.set_target_at_time(0, release, 0.02)
   casing.connect(bellows)
-  bellows.connect(input)
+  bellows.connect(squeezebox)
 
   hertz = 440.0 * (F64(note.pitch - 69) / 12.0).exp2()
   for cents in [-5, 5] {
@@ -64,6 +65,19 @@ fn play_note(note: Note) {
     reed.start(start)
     reed.stop(release + 0.15)
   }
+}
+
+// A tap sends a whole beat of notes ahead. They fade out together, and later ones go another way.
+fn hush_notes() {
+  Room { context, input, squeezebox } = @room else return
+  squeezebox.gain.set_target_at_time(0, context.current_time, 0.005)
+  @room = Room { context, input, squeezebox: new_squeezebox(context, input) }
+}
+
+fn new_squeezebox(context: AudioContext, input: AudioNode) -> GainNode {
+  squeezebox = GainNode(context)
+  squeezebox.connect(input)
+  squeezebox
 }
 
 action resume(context: AudioContext) {
@@ -91,7 +105,7 @@ fn open_room() -> Room {
   echo.connect(echo_level)
   echo_level.connect(limiter)
   limiter.connect(context.destination)
-  Room { context, input }
+  Room { context, input, squeezebox: new_squeezebox(context, input) }
 }
 
 fn echo_of_room(sample_rate: F64) -> AudioBuffer {
