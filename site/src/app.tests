@@ -164,6 +164,8 @@ test "at each size, with no scrolling, he can be recorded from the pads, and the
   expect pads.all(pad => pad.width >= 44.0)
   tab.tap("Stop recording")
   expect tab.texts(css("#dances h3")) == ["Dance 1"]
+  expect tab.texts(css("#recording")) == ["Kept as Dance 1"]
+  expect_in_view(tab, wanted, width, height)
 }
 
 test "on other laptops too, Record pushes no pad or switch off the first screen" {

@@ -54,7 +54,7 @@ test "six taps are timed on the stage, end by themselves at 7.5 s, and are kept"
   wait(4450ms)
   expect sign(tab) == "Recording 0:07" and listed(tab) == []
   wait(50ms)
-  expect sign(tab) == "" and tab.is_visible("Record")
+  expect sign(tab) == "Kept as Dance 1" and tab.is_visible("Record")
   steps = tab.count(css("#tape small")) - before
   expect steps > 1 and not tab.is_visible("0 of 9 danced")
   tab.reload()
@@ -73,7 +73,7 @@ test "R starts and stops it once however long it's held, and the list is newest 
   tab.press("shift+r")
   tab.press("ctrl+r")
   expect listed(tab) == ["Dance 2", "Dance 1"] and durations(tab) == ["0:01", "0:00"]
-  expect sign(tab) == ""
+  expect sign(tab) == "Kept as Dance 2"
 }
 
 test "Record ends a demonstration, and a demonstration ends a recording" {
@@ -87,7 +87,7 @@ test "Record ends a demonstration, and a demonstration ends a recording" {
   wait(1s)
   tab.click("Show me the mule kick")
   wait(1s)
-  expect sign(tab) == "" and durations(tab) == ["0:01"]
+  expect sign(tab) == "Kept as Dance 1" and durations(tab) == ["0:01"]
 }
 
 test "the tune starts from the top at a recording's first tap, by hand or by a kept beat" {
@@ -229,7 +229,7 @@ test "two minutes of a kept beat and a moving stick end at 2:00, and replay afte
   }
 
   danced = knocks_heard()[start..]
-  expect sign(tab) == "" and tab.has_text(css("#dances li"), "2:00 · ")
+  expect sign(tab) == "Kept as Dance 1" and tab.has_text(css("#dances li"), "2:00 · ")
   wait(1s)
   expect taps_heard().size == 445 and tab.is_checked("Keep the beat")
 

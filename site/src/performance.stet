@@ -126,6 +126,7 @@ pub fn toggle_recording() {
   if repertoire.is_loading { return }
   if repertoire.is_full { return toasts.show(repertoire.no_room) }
   stop_showing()
+  repertoire.end_announcement()
   @recorder = :waiting
 }
 

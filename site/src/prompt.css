@@ -13,6 +13,7 @@ button { flex: none; pointer-events: auto }
 /* It's under the line of discoveries, and above anywhere that a foot flies. */
 #recording { position: absolute; top: 6.5cqw; right: 1.5cqw; font: 600 max(0.7rem, 1.9cqw) / 1.7 var(--font-sans); font-variant-numeric: tabular-nums; text-shadow: none; pointer-events: none }
 #recording span { display: block; padding: 0 0.6em; border-radius: 4px; background: var(--cream); color: #33200f }
+#recording bdi { max-width: 30cqw }
 #recording .running { background: #c2362b; color: #fff }
 
 /* It's under that sign, and to the right of where he hangs for a count. */

@@ -48,7 +48,11 @@ pub view RecordingSign() {
       :running(made) => <span class="running">
         "Recording " <b role="timer" aria-live="off">{made.duration()}</b>
       </span>
-      :off | :ended(_) => if repertoire.has_failed_to_save { <span>"Dance not saved"</span> }
+      :off | :ended(_) => if repertoire.has_failed_to_save {
+        <span>"Dance not saved"</span>
+      } else if repertoire.announced_name is some(name) {
+        <span>"Kept as " <bdi>{name}</bdi></span>
+      }
     }
   </p>
 }

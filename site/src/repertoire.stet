@@ -9,6 +9,8 @@ import ./rules/recording { Recording }
 // and that recording is still kept.
 const most_dances = 12
 
+const announcement_time = 3s
+
 // This is saved in the browser. A newer dance has a higher `rank`.
 pub data Kept { name: Text, rank: Int, recording: Recording }
 Kept is Json
@@ -28,6 +30,10 @@ pub live is_loading = @saved.is_loading
 pub live is_full = @saved.all.size >= most_dances
 pub live has_failed_to_save = @saved.has_failed
 
+// The dance that has only just been kept, which the stage tells of.
+var announced: Text? = none
+pub live announced_name = if @announced is some(id) { name_of(id) } else { none }
+
 pub const no_room = "There's room for {most_dances} dances. Delete one first, to record another."
 
 pub fn find(id: Str) -> Kept? { @saved.all.get(id) }
@@ -37,8 +43,20 @@ pub fn name_of(id: Str) -> Text? { @saved.all.get(id)?.name }
 pub fn keep(recording: Recording) {
   name = next_name(@listings.map(listing => listing.name))
   rank = (@saved.all.map((_, kept) => kept.rank).max() else 0) + 1
-  @saved.set(page.uuid(), Kept { name, rank, recording })
+  id = page.uuid()
+  @saved.set(id, Kept { name, rank, recording })
+  announce(id)
 }
+
+action announce(id: Text) {
+  restart if running
+
+  @announced = id
+  await sleep(announcement_time)
+  end_announcement()
+}
+
+pub fn end_announcement() { @announced = none }
 
 // Returns false if what was typed won't do as a name.
 pub fn rename(id: Str, typed: Str) -> Bool {

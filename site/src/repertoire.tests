@@ -40,7 +40,9 @@ test "typing a name plays nothing, and the name is trimmed, kept, and frees its 
   tab.type("Name", "  Fred's sad reel ")
   for key in ["left", "left", "up", "down", "down"] { tab.press(key) }
   tab.press("enter")
-  expect taps_heard().size == 2 and sign(tab) == "" and tab.is_visible("Flat-footed, upright")
+  expect taps_heard().size == 2
+    and sign(tab) == "Kept as Fred's sad reel"
+    and tab.is_visible("Flat-footed, upright")
   expect tab.is_focused("Rename Fred's sad reel")
   tab.reload()
   record_a_tap(tab)
@@ -105,7 +107,9 @@ test "with twelve dances, Record and R start nothing and say why, until one is d
   expect listed(tab).size == 12 and tab.count(css(".toast")) == 0
   tab.click("Loop Dance 5")
   each(tab.click("Record"), tab.press("r"))
-  expect sign(tab) == "" and tab.has_text(css(".toast"), refusal) and tab.is_visible("Stop")
+  expect sign(tab) == "Kept as Dance 12"
+    and tab.has_text(css(".toast"), refusal)
+    and tab.is_visible("Stop")
   expect tab.texts(css("#dances > p")) == [refusal]
   delete_in(tab, "Dance 5")
   record_a_tap(tab)
@@ -126,11 +130,49 @@ test "if two tabs each record a twelfth dance, neither is lost" {
   expect listed(first).size == 13 and sign(first) == ""
 }
 
+test "the stage says for three seconds what each dance was kept as, however it ended" {
+  set_time_limit(120s)
+  tab = open_with_dances(1)
+  for key in ["r", "f", "a"] { tab.press(key) }
+  wait(1s)
+  tab.press("r")
+  wait(2990ms)
+  expect sign(tab) == "Kept as Dance 2"
+  wait(10ms)
+  expect sign(tab) == ""
+
+  tab.press("r")
+  tab.press("f")
+  if each(false, true) { tab.hide() }
+  wait(7900ms)
+  expect sign(tab) == "Kept as Dance 3"
+  wait(200ms)
+  expect sign(tab) == ""
+}
+
+test "Record takes the place of those words, and they don't come back if nothing is recorded" {
+  tab = open_with_dances(1)
+  expect sign(tab) == "Kept as Dance 1"
+  tab.click("Record")
+  expect sign(tab) == "Waiting for a tap"
+  tab.click("Stop recording")
+  expect sign(tab) == ""
+}
+
+test "those words go with their dance, and another tab doesn't say them" {
+  (other, tab) = (open_slowly(), open_with_dances(2))
+  expect sign(tab) == "Kept as Dance 2" and sign(other) == "" and listed(other).size == 2
+  delete_in(tab, "Dance 2")
+  expect sign(tab) == ""
+}
+
 test "a dance that the browser won't store is said not to be saved, and still plays" {
   tab = open_with_dances(1)
   tab.set_storage_full(true)
   expect tab.count(css("#dances .alert")) == 0
   for key in ["r", "a", "r"] { tab.press(key) }
+  wait(50ms)
+  expect sign(tab) == "Dance not saved"
   wait(1s)
   expect sign(tab) == "Dance not saved" and tab.has_text(css("#dances .alert"), "wasn't saved")
 
@@ -144,7 +186,7 @@ test "a dance that the browser won't store is said not to be saved, and still pl
 
   // It's saved with the next change, now that there's room.
   record_a_tap(tab)
-  expect sign(tab) == "" and tab.count(css("#dances .alert")) == 0
+  expect sign(tab) == "Kept as Dance 3" and tab.count(css("#dances .alert")) == 0
   tab.reload()
   expect listed(tab) == ["Dance 3", "Dance 2", "Jig"]
 }
