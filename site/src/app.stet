@@ -31,6 +31,7 @@ claim never uses Dance.tick except [performance.advance_aloud]
 
 // He jumps only when a replay begins, and when its dance comes in after a count.
 claim never uses Dance.jump_to except [performance.play_again, Replay.count_in]
+claim never uses Replay.count_in except [Replay.advance]
 
 // Only the player's own keys, pads, clicks and slider change their finger and tempo.
 claim never uses beat.set_finger except [keys.press, controls.Pads, Stage]

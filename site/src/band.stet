@@ -28,6 +28,7 @@ pub spec fn has_played(knocks: [Knock], start: Int) -> Bool {
 // The tune follows no tap in its first `tune_after` milliseconds.
 pub fn play(knocks: [Knock], start: Int, tune_after: Int = 0) {
   claim if old @has_sound { has_played(knocks, start) } else { Speaker.knock never called }
+  claim if every knock in knocks { knock.time - start < tune_after } { Speaker.note never called }
 
   if not @has_sound { return }
   for knock in knocks {

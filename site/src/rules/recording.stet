@@ -70,6 +70,8 @@ pub fn Recording.hold_at(self, moment: Int) -> Hold {
 
 // The median gap between taps.
 pub fn Recording.beat(self) -> Int {
+  claim result >= 100
+
   gaps = List
     .filled_by(@strokes.size - 1, i => @strokes[i + 1].at - @strokes[i].at)
     .filter(gap => gap >= shortest_beat)

@@ -1,12 +1,13 @@
 // Plays a recording again. A replay only drums and holds the stick, as the player did, so the doll
 // still has to dance it for himself.
-import ./count { Count }
+import ./count { Count, has_just_its_tap }
 import ./recording { Recording }
 import ./show { Events, Show }
 
 // `moment` is how far into the recording it has got. A loop goes back to the top after a `round`.
 // It waits at the top for as long as it has a `count`.
 pub type Replay { recording: Recording, round: Int?, pub readonly count: Count?, moment: Int = 0 }
+  claim if @count is some(counting) { counting.left() > 0 and @moment == 0 }
 
 pub fn Replay.start(
   recording: Recording,
@@ -14,7 +15,15 @@ pub fn Replay.start(
   is_loop: Bool,
   is_counted_in: Bool = false,
 ) -> Replay {
-  claim if not is_counted_in { identical(show.opening(), recording.opening) }
+  claim identical(result.recording, recording) and result.moment == 0
+  claim if is_counted_in {
+    result.count is some(counting)
+      and counting.beat == min(recording.beat(), 1000)
+      and counting.elapsed == 0
+  } else {
+    result.count is none and identical(show.opening(), recording.opening)
+  }
+
   claim show.is_fresh() and identical(show.dance.history, old show.dance.history)
 
   round = if is_loop { some(recording.round_length()) } else { none }
@@ -37,6 +46,9 @@ pub fn Replay.advance(edit self, edit show: Show, milliseconds: Int) -> Events {
   claim identical(show.dance.history, old show.dance.history + result.knocks)
   claim show.dance.time == old show.dance.time + max(milliseconds, 0)
 
+  // However the time is cut into frames, the dance waits out just the count, and none comes again.
+  claim @count_left() == max(old @count_left() - max(milliseconds, 0), 0)
+
   var events = Events {}
   for _ in 0..milliseconds {
     events.add(if @count is none { @tick(edit show) } else { @count_in(edit show) })
@@ -47,6 +59,20 @@ pub fn Replay.advance(edit self, edit show: Show, milliseconds: Int) -> Events {
 
 // One millisecond of the count. The last leaves things as a replay with no count begins.
 pub fn Replay.count_in(edit self, edit show: Show) -> Events {
+  proved require @count is not none
+  claim identical(show.dance.history, old show.dance.history + result.knocks)
+  claim show.dance.time == old show.dance.time + 1
+  claim identical(self, Replay { ..old self, count: @count })
+  claim old @count is some(before)
+    and has_just_its_tap(result.knocks, before.knocks_at(before.elapsed))
+    and if before.elapsed + 1 < 4 * before.beat {
+      @count is some(after) and after.beat == before.beat and after.elapsed == before.elapsed + 1
+    } else {
+      @count is none and identical(show.opening(), @recording.opening) and show.is_fresh()
+    }
+
+  claim if old @count_left() > 1 { Show.jump_to never called }
+
   var counting = @count else panic("there's no count")
   events = counting.tick(edit show)
   if counting.left() > 0 {
@@ -60,6 +86,7 @@ pub fn Replay.count_in(edit self, edit show: Show) -> Events {
 }
 
 fn Replay.tick(edit self, edit show: Show) -> Events {
+  proved require @count is none
   claim identical(show.dance.history, old show.dance.history + result.knocks)
   claim show.dance.time == old show.dance.time + 1
 
