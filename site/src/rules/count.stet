@@ -1,7 +1,8 @@
 // Counts a dance in. Each knock is a real tap of the plank, which would set him dancing, so he's
 // held up out of its reach meanwhile.
+import ./contact { Tap }
 import ./hold { out_of_reach }
-import ./plank { Knock, Source }
+import ./plank { Knock }
 import ./show { Events, Opening, Show }
 
 const beats = 4
@@ -39,9 +40,22 @@ pub fn Count.number(self) -> Int {
   @elapsed / @beat + 1
 }
 
-// Whether one of the four knocks falls this many milliseconds into the count.
-pub spec fn Count.knocks_at(self, moment: Int) -> Bool {
-  moment == 0 or moment == @beat or moment == 2 * @beat or moment == 3 * @beat
+// The taps among these knocks, each with its time.
+pub spec fn taps_in(knocks: [Knock]) -> [(Tap, Int)] {
+  knocks.flat_map(knock => if knock.source is :hand(finger) { [(finger, knock.time)] } else { [] })
+}
+
+// Those of its four taps that fall in its next milliseconds, if the first of those is `now`.
+pub spec fn Count.taps_due(self, now: Int, milliseconds: Int) -> [(Tap, Int)] {
+  @tap_due(0, now, milliseconds)
+    + @tap_due(1, now, milliseconds)
+    + @tap_due(2, now, milliseconds)
+    + @tap_due(3, now, milliseconds)
+}
+
+spec fn Count.tap_due(self, index: Int, now: Int, milliseconds: Int) -> [(Tap, Int)] {
+  delay = index * @beat - @elapsed
+  if 0 <= delay < milliseconds { [(Tap.tick, now + delay)] } else { [] }
 }
 
 pub fn Count.tick(edit self, edit show: Show) -> Events {
@@ -49,22 +63,20 @@ pub fn Count.tick(edit self, edit show: Show) -> Events {
   claim @beat == old @beat and @elapsed == old @elapsed + 1
   claim identical(show.dance.history, old show.dance.history + result.knocks)
   claim show.dance.time == old show.dance.time + 1
-  claim has_just_its_tap(result.knocks, @knocks_at(old @elapsed))
+  claim taps_in(result.knocks) == (old self).taps_due(old show.dance.time, 1)
 
+  prove (@elapsed % @beat == 0)
+    == (@elapsed == 0 or @elapsed == @beat or @elapsed == 2 * @beat or @elapsed == 3 * @beat)
   var events = Events {}
   if @elapsed % @beat == 0 {
     events.add(show.tap(:tick))
     show.excuse_missed_taps()
   }
 
-  events.add(show.advance(out_of_reach, 1))
+  prove taps_in(events.knocks) == @taps_due(show.dance.time, 1)
+  danced = show.advance(out_of_reach, 1)
+  prove taps_in(danced.knocks) == []
+  events.add(danced)
   @elapsed += 1
   events
-}
-
-// The knocks have one tap, a Tick, if it's due, and otherwise none.
-pub spec fn has_just_its_tap(knocks: [Knock], is_due: Bool) -> Bool {
-  (not is_due or knocks.size > 0) and every i, knock in knocks {
-    if is_due and i == 0 { knock.source == Source.hand(:tick) } else { knock.source is :foot(_) }
-  }
 }

@@ -1,6 +1,6 @@
 // Plays a recording again. A replay only drums and holds the stick, as the player did, so the doll
 // still has to dance it for himself.
-import ./count { Count, has_just_its_tap }
+import ./count { Count, taps_in }
 import ./recording { Recording }
 import ./show { Events, Show }
 
@@ -48,9 +48,24 @@ pub fn Replay.advance(edit self, edit show: Show, milliseconds: Int) -> Events {
 
   // However the time is cut into frames, the dance waits out just the count, and none comes again.
   claim @count_left() == max(old @count_left() - max(milliseconds, 0), 0)
+  claim if old @count is some(counting) and 0 <= milliseconds <= counting.left() {
+    @moment == 0
+      and taps_in(result.knocks) == counting.taps_due(old show.dance.time, milliseconds)
+      and if milliseconds == counting.left() { identical(show.opening(), @recording.opening) }
+  }
 
   var events = Events {}
-  for _ in 0..milliseconds {
+  for done in 0..milliseconds {
+    invariant if old @count is some(counting) and done <= counting.left() {
+      @moment == 0
+        and taps_in(events.knocks) == counting.taps_due(old show.dance.time, done)
+        and if @count is some(now) {
+          now.beat == counting.beat and now.elapsed == counting.elapsed + done
+        } else {
+          done == counting.left() and identical(show.opening(), @recording.opening)
+        }
+    }
+
     events.add(if @count is none { @tick(edit show) } else { @count_in(edit show) })
   }
 
@@ -64,7 +79,7 @@ pub fn Replay.count_in(edit self, edit show: Show) -> Events {
   claim show.dance.time == old show.dance.time + 1
   claim identical(self, Replay { ..old self, count: @count })
   claim old @count is some(before)
-    and has_just_its_tap(result.knocks, before.knocks_at(before.elapsed))
+    and taps_in(result.knocks) == before.taps_due(old show.dance.time, 1)
     and if before.elapsed + 1 < 4 * before.beat {
       @count is some(after) and after.beat == before.beat and after.elapsed == before.elapsed + 1
     } else {

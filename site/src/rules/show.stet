@@ -114,6 +114,7 @@ pub fn Show.excuse_missed_taps(edit self) { @unmet_tap = none }
 
 pub fn Show.tap(edit self, finger: Tap) -> Events {
   claim result.knocks.size == 1 and result.knocks[0].source == :hand(finger)
+  claim result.knocks[0].time == @dance.time
   claim result.moves.is_empty() and result.calls.is_empty() and identical(@caller, old @caller)
   claim identical(@dance.history, old @dance.history + result.knocks)
 
