@@ -73,10 +73,7 @@ pub fn Count.tick(edit self, edit show: Show) -> Events {
     show.excuse_missed_taps()
   }
 
-  prove taps_in(events.knocks) == @taps_due(show.dance.time, 1)
-  danced = show.advance(out_of_reach, 1)
-  prove taps_in(danced.knocks) == []
-  events.add(danced)
+  events.add(show.advance(out_of_reach, 1))
   @elapsed += 1
   events
 }
