@@ -46,6 +46,13 @@ with open_page("frames.js") as tab:
     play_first_dance(tab)
     assert tab.run(f"({DANCE})(120, 50, false)") == danced, "the replay is another dance"
 
+    # The kept beat was at 130 bpm, so the count lasts four times 461 ms.
+    tab.run("flipSwitch('Count me in')")
+    play_first_dance(tab)
+    for frame in [50] * 36 + [44]:
+        tab.run(f"giveFrame({frame})")
+    assert tab.run(f"({DANCE})(10, 50, false)") == danced[:10], "a count changes the dance"
+
 with open_page("frames.js", "no_storage.js") as tab:
     tab.run("untilDrawn()")
     tab.run("untilShown('#dances > p')")
