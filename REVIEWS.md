@@ -42,3 +42,43 @@ These three slips were planted together in a scratch copy, and every claim was s
 - A replay plays every tap as a Thump.
 - The recorder gets no taps and no time while a beat is being kept.
 - A frame that runs past the end of a count drops the rest of it, and doesn't put him in the dance's opening.
+
+## 2027-01-08, a second review, of 0b487a5
+
+Three small bugs, in the sound and the pads. None loses data or names a wrong step. The code is the same as above, so that review's findings are still open. Sound was measured as it's sent to Web Audio, and not judged by ear.
+
+### Bugs
+
+1. **The tune drops beats at a tempo that the page itself asks for.**
+   - Input: follow the mule kick's hint, and drum F at 220 bpm, 100 times. Be as uneven as a hand is: each tap was off by a random error with a standard deviation of 15 ms.
+   - Right answer: 100 beats of the jig, since the squeezebox plays "at the pace of your tapping". README.md names no limit to that.
+   - What it did: 75 taps brought a beat, and the other 25 brought no notes, so the jig stumbles. The same hand at 200 bpm got 98, and exact taps at 220 got 100. Exact taps at 240 got 50.
+2. **On a touch screen, the first press's knocks come in a heap, and some are lost.**
+   - Input: open the page at 390 by 800, with touch emulated. As the first press, hold the Thump pad for 0.2 s. Try it again on a fresh page, for 0.6 s.
+   - Right answer: the knocks that are heard keep their order and spacing, to within decision 4's "few milliseconds". README.md excuses silence before the first press, but not a jumble.
+   - What it did: six knocks that were made at 0, 29, 30, 62, 213 and 233 ms were set to sound at 0, 12, 14, 9, 6 and 2 ms after the finger lifted. The longer press gave the same heap, and five of its eleven knocks were never sounded. The numbers vary by run, and a press of 50 ms is nearly right.
+3. **A pad goes dark as it's struck.** This is only looks.
+   - Input: press F, and watch the Thump pad frame by frame.
+   - Right answer: it lights up on the beat, and its label stays readable.
+   - What it did: its background was wholly transparent for the first two frames, which left the label unreadable on the dark page. It was about half lit at 60 ms and fully lit at 110 ms, and the light ended at 120 ms.
+
+### For the owner to decide
+
+1. **Should a finger on the plank drum it?** On a touch screen, the welcome says "Tap the plank, and he'll dance." Four taps on the drawn plank made no tap of the board: he only crouched, and the welcome stayed. A mouse or a pen does drum there, and the page's heading does point to the pads.
+2. **Should the book's words for a step be enough to find it?** README.md says that some recipes need the middle of the ring, but the ring shows only after a demonstration, and the words cover far more. The cramp roll's "Flat-footed, upright" fits the opening stance, where five minutes at its beat gave 28 cramp rolls and 234 toe shuffles. Of the arrow keys' stances that fit the words, another step was commoner in 32 of 36 for the slap kick, which never came in 12 of them. It was 27 of 36 for the walking roll, 8 of 12 for the cramp roll, 41 of 72 for the mule kick, and 25 of 54 for the running shuffle. This was run on the rules, with the uneven hand of bug 1.
+3. **Should turning Sound or Tune off silence the squeezebox at once, as a count does?** With taps 0.85 s apart, new notes still began almost half a second after the switch went off.
+
+### What else was tried
+
+Nothing was found wrong in these. In the built page, in Chromium:
+
+- A double click or tap on Delete where "Delete it" comes up under the finger, Enter held on a pad and on Record, two fingers at once, a pen, the keys in and around each dialog, and renaming while a recording ends.
+- Back and a frozen tab while another tab records and deletes, leaving in mid recording and coming Back, two windows adding to the book at once, site data blocked by the browser's own setting, and a browser killed just after a save.
+- Twelve two-minute dances, with a kept beat and a moving stick. All were listed 0.2 s after a reload, or 0.6 s with the processor slowed fourfold.
+- A loop for eight minutes with sound. It kept about 60 frames a second, and memory didn't grow.
+- A light scheme, forced colors, and fonts of 16, 24 and 32 pixels in nine window sizes. The page scrolls sideways only with large fonts in narrow windows.
+
+On the rules, through tests that weren't committed:
+
+- Eighty minutes of violent taps and moves of the stick. No knee went through the plank, a sole sank about 10 units at most and for under 50 ms, and he always stood again.
+- 1,350 demonstrations, started from random states. Each showed its step.
