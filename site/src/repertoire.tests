@@ -214,3 +214,14 @@ test "a dance that was kept by the first version that could record still plays t
   expect tab.texts(css("#tape small")) == ["Running shuffle", "Heel kick"]
   expect footfalls_heard().last()?.x == 731.3766039217566
 }
+
+const question = "Leave site?"
+
+test "the browser asks before a reload loses a recording, by hand or by a kept beat" {
+  tab = open_slowly()
+  tab.click("Record")
+  if each(false, true) { tab.click("Keep the beat") } else { tab.press("f") }
+  wait(2s)
+  tab.reload()
+  expect tab.browser_messages() == [question]
+}
