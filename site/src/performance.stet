@@ -1,4 +1,5 @@
 // The state of the performance, and the loop that moves it on.
+import browser
 import tab as this_tab
 import widgets/toasts
 import ./band
@@ -132,6 +133,14 @@ pub fn toggle_recording() {
 
 fn stop_recording() {
   if @recorder.stop() is some(recording) { repertoire.keep(recording) }
+}
+
+// Once a recording has ended, the repertoire has the browser ask until it's saved.
+task guard_recording {
+  run while @recorder is :running(_)
+
+  window.on_beforeunload(event => event.prevent_default())
+  await until false
 }
 
 fn take_over() {

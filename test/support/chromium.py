@@ -18,11 +18,15 @@ class Tab:
         target = self.send("Target.createTarget", url="about:blank")
         self.session = self.send("Target.attachToTarget", flatten=True, **target)
 
-    def send(self, method, **params):
+    def start(self, method, **params):
+        """Sends a command, and doesn't wait for its reply."""
         self.last_id += 1
         command = {"id": self.last_id, "method": method, "params": params, **self.session}
         self.commands.write(json.dumps(command).encode() + b"\0")
         self.commands.flush()
+
+    def send(self, method, **params):
+        self.start(method, **params)
         reply = self.wait_for(lambda message: message.get("id") == self.last_id)
         assert "error" not in reply, reply
         return reply["result"]
