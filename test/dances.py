@@ -37,11 +37,7 @@ with open_page("frames.js") as tab:
     assert tab.run("untilShown('#dances li p')").startswith("2:00 · ")
     assert len(set(danced)) == 120
 
-    # The page holds up a reload for as long as it has something left to save.
-    while not tab.run("dispatchEvent(new Event('beforeunload', { cancelable: true }))"):
-        tab.run("giveFrame(0)")
-    tab.send("Page.reload")
-    tab.wait_for(lambda message: message.get("method") == "Page.loadEventFired")
+    tab.reload_once_saved()
     tab.run("untilDrawn()")
     play_first_dance(tab)
     assert tab.run(f"({DANCE})(120, 50, false)") == danced, "the replay is another dance"

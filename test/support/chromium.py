@@ -51,6 +51,13 @@ class Tab:
         for kind in ["keyDown", "keyUp"]:
             self.send("Input.dispatchKeyEvent", type=kind, key=key, code=code)
 
+    def reload_once_saved(self):
+        # The page holds up a reload for as long as it has something left to save.
+        while not self.run("dispatchEvent(new Event('beforeunload', { cancelable: true }))"):
+            self.run("new Promise(resolve => setTimeout(resolve))")
+        self.send("Page.reload")
+        self.wait_for(lambda message: message.get("method") == "Page.loadEventFired")
+
 
 class QuietHandler(http.server.SimpleHTTPRequestHandler):
     def log_message(self, *_):
