@@ -198,9 +198,18 @@ test "something stored that isn't a dance is left alone, and hides no other" {
   record_a_tap(tab)
   expect listed(tab) == ["Dance 2", "Dance 1"]
     and tab.stored_file("plank-doll.dances/odd") is not none
+  expect tab.count(css("#dances > p")) == 0
 }
 
 const kept_dance: [u8] = embed "kept_dance.json"
+
+test "a stored dance that can't be made out isn't taken for no dances" {
+  tab = open_slowly()
+  tab.store_file("plank-doll.dances/old", kept_dance[..each(0, kept_dance.size / 2)])
+  tab.reload()
+  expect tab.texts(css("#dances > p"))
+    == ["This browser couldn't read your dances. Reload to try again."]
+}
 
 // A dance is kept as taps, so any change to how he moves spoils those that people already have.
 test "a dance that was kept by the first version that could record still plays the same" {
