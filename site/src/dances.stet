@@ -15,7 +15,9 @@ pub view Dances() {
       <h2>"Your dances"</h2>
       <Switch label="Count me in" is_on={@counts_in} on.flip={@counts_in = value}/>
     </header>
-    if repertoire.listings.is_empty() and not repertoire.is_loading {
+    if repertoire.has_failed_to_read {
+      <p>"This browser couldn't read your dances. Reload to try again."</p>
+    } else if repertoire.listings.is_empty() and not repertoire.is_loading {
       <p>"None yet. Press Record, and then drum."</p>
     }
     if repertoire.is_full { <p>{repertoire.no_room}</p> }

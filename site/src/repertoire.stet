@@ -30,6 +30,10 @@ pub live is_loading = @saved.is_loading
 pub live is_full = @saved.all.size >= most_dances
 pub live has_failed_to_save = @saved.has_failed
 
+// The browser has refused to read them, or all that it gave makes no sense as a dance.
+pub live has_failed_to_read =
+  @saved.is_unavailable or (@saved.all.is_empty() and not @saved.unreadable.is_empty())
+
 // The dance that has only just been kept, which the stage tells of.
 var announced: Text? = none
 pub live announced_name = if @announced is some(id) { name_of(id) } else { none }
