@@ -235,3 +235,15 @@ test "at each size, the count's number is large and in view, and covers no foot,
     wait(250ms)
   }
 }
+
+fn welcome(tab: BrowserTab) -> Text { tab.texts(css(".welcome")).join("") }
+
+test "on a phone, the welcome says to tap a pad, and the drawn plank doesn't drum" {
+  (width, height) = each((390, 800), (844, 390))
+  tab = open_phone(width, height)
+  tab.finger_down(css("#stage"), 500.0, 526.0)
+  tab.finger_up()
+  expect welcome(tab) == "Tap a pad, and he'll dance." and tab.count(css(".pad.lit")) == 0
+  tab.tap("Rap")
+  expect welcome(tab) == "" and tab.count(css(".pad.lit")) == 1
+}
