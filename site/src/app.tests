@@ -247,3 +247,27 @@ test "on a phone, the welcome says to tap a pad, and the drawn plank doesn't dru
   tab.tap("Rap")
   expect welcome(tab) == "" and tab.count(css(".pad.lit")) == 1
 }
+
+test "on any screen, the welcome agrees with the heading, and doing as it says makes him dance" {
+  set_time_limit(120s)
+  (width, height) = each((320, 568), (844, 390), (768, 1024), (1366, 768))
+  has_touch = each(false, true)
+  tab = if has_touch { open_phone(width, height) } else { open_tab("/") }
+  tab.resize(width, height)
+  expect tab.count(css("#tape .mark")) == 0
+  match welcome(tab) {
+    "Tap a pad, and he'll dance." => {
+      expect tab.has_text(css("main > header"), "Drum on the four pads.")
+      if has_touch { tab.tap("Rap") } else { tab.click("Rap") }
+    }
+    "Tap the plank, and he'll dance." => {
+      expect tab.has_text(css("main > header"), "Drum the plank with")
+      tab.point_at(css("#stage"), 500.0, 526.0)
+      if has_touch { tab.tap(css("#stage")) } else { tab.click(css("#stage")) }
+    }
+    else => panic("the welcome says: {welcome(tab)}")
+  }
+
+  expect welcome(tab) == "" and tab.count(css(".pad.lit")) == 1
+  expect becomes_true(1s, () => tab.count(css("#tape .mark")) > 0)
+}
