@@ -8,7 +8,8 @@ import ./rules/lessons { lesson_for }
 pub view Prompt() {
   if not performance.has_begun and performance.runs.is_empty() {
     <div class="welcome">
-      <p>"Tap the plank," <br/> "and he'll dance."</p>
+      <p class="for-mouse">"Tap the plank," <br/> "and he'll dance."</p>
+      <p class="for-touch">"Tap a pad," <br/> "and he'll dance."</p>
     </div>
   }
   <div id="prompt">
