@@ -30,14 +30,16 @@ fn Device.center(self, button: Str) -> Point {
 }
 
 // Presses a place in the window, whatever is there.
-fn Device.press(self, place: Point) {
+fn Device.press(self, place: Point, held: Duration = 0s) {
   y = place.y - @tab.bounding_box(css("html")).y
   if @has_touch {
     @tab.finger_down(css("html"), place.x, y)
+    wait(held)
     @tab.finger_up()
   } else {
     @tab.point_at(css("html"), place.x, y)
     @tab.pointer_down()
+    wait(held)
     @tab.pointer_up()
   }
 }
@@ -93,4 +95,62 @@ test "a double press on a step's play button leaves its demonstration running" {
   device.press(place)
   wait(1s)
   expect device.hint() == "Tap to take over."
+}
+
+test "a press on the stage takes over just if it's over half a second later, or 30 pixels away" {
+  set_time_limit(240s)
+  device = with_six_dances((1366, 768))
+  for (pause, way, takes_over) in [
+    (0ms, point(0.0, 0.0), false),
+    (500ms, point(0.0, 0.0), false),
+    (501ms, point(0.0, 0.0), true),
+    (600ms, point(0.0, 0.0), true),
+    (150ms, point(-30.0, 0.0), false),
+    (150ms, point(18.0, -24.0), false),
+    (150ms, point(0.0, -31.0), true),
+    (150ms, point(-22.0, -22.0), true),
+    (150ms, point(-100.0, 0.0), true),
+  ] {
+    place = device.center("Play Dance 6")
+    device.press(place)
+    wait(pause)
+    before = taps_heard().size
+    device.press(place + way)
+    expect (device.hint() != playing) == takes_over
+    expect taps_heard()[before..] == List.filled(Int(takes_over), Tap.rap)
+    wait(1s)
+  }
+}
+
+test "a key acts at once after a click, and so does a click after a key" {
+  set_time_limit(120s)
+  device = with_six_dances((1366, 768))
+  tab = device.tab
+  for key in ["f", "enter"] {
+    place = device.center("Play Dance 6")
+    device.press(place)
+    wait(150ms)
+    device.press(place)
+    if key == "f" { tab.press(key) } else { tab.press_in("Stop", key) }
+    expect device.hint() == ""
+    wait(1s)
+  }
+
+  place = device.center("Play Dance 6")
+  tab.press_in("Play Dance 6", "enter")
+  device.press(place)
+  expect device.hint() == "" and taps_heard().last() == :rap
+}
+
+test "a second press that lands on Delete opens no dialog, however long it's held" {
+  set_time_limit(120s)
+  device = with_six_dances(each((1000, 768), (390, 800)))
+  place = device.center("Show me the toe shuffle")
+  device.press(place)
+  device.tab.scroll_by(css("h1"), 0.0, device.tab.bounding_box("Delete Dance 1").y + 15.0 - place.y)
+  wait(150ms)
+  device.press(place, held: 400ms)
+  expect device.tab.count(css("dialog[open]")) == 0
+  device.press(place)
+  expect device.tab.is_visible("Delete this dance?")
 }
