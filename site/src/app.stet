@@ -9,6 +9,7 @@ import ./dances { Dances }
 import ./keys
 import ./notation
 import ./performance
+import ./presses
 import ./progress
 import ./prompt { Prompt }
 import ./repertoire
@@ -44,7 +45,12 @@ claim before progress.clear() { dialog.confirm returned true }
 claim before repertoire.delete(_) { dialog.confirm returned true }
 
 view Page() {
-  <main class="dark" on.keydown={keys.press(event)} on.pointerup={Speaker.wake()}>
+  <main
+    class="dark"
+    on.keydown={keys.press(event)}
+    on.pointerdown={presses.hear(event)}
+    on.pointerup={Speaker.wake()}
+  >
     <header>
       <h1>"The Dancing Plank Doll"</h1>
       <p class="for-mouse">

@@ -3,6 +3,7 @@ import icons { Icon }
 import widgets/dialog
 import ./notation
 import ./performance
+import ./presses
 import ./progress
 import ./rules/lessons { Lesson, lesson_for }
 import ./rules/steps { Family, Step }
@@ -47,7 +48,7 @@ view Row(step: Step) {
       class="icon"
       aria-label="Show me the {step.title.lower_ascii()}"
       aria-pressed={is_showing}
-      on.click={if is_showing { performance.stop_showing() } else { show_me(step) }}
+      on.click={if is_showing { performance.stop_showing() } else { show_me(step, event) }}
     >
       <Icon name={if is_showing { icons.square } else { icons.play }}/>
     </button>
@@ -55,11 +56,11 @@ view Row(step: Step) {
   </li>
 }
 
-fn show_me(step: Step) {
+fn show_me(step: Step, click: PointerEvent) {
   performance.demonstrate(:one_step(step))
 
   // On a phone, the book is a long way below the stage.
-  Window.scroll_into_view("proscenium")
+  presses.show_stage(click)
 }
 
 action ask_to_clear() {

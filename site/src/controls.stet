@@ -4,6 +4,7 @@ import ./band
 import ./beat
 import ./keys
 import ./performance
+import ./presses
 import ./rules/contact { Tap }
 import ./rules/show { fastest_tempo, slowest_tempo }
 
@@ -18,7 +19,9 @@ pub view Pads() {
         class.lit={is_lit(finger)}
         aria-label={finger.label}
         aria-keyshortcuts={keys.letter(finger)}
-        on.pointerdown={if event.button == 0 { performance.tap(finger) }}
+        on.pointerdown={
+          if event.button == 0 and not presses.is_second(event) { performance.tap(finger) }
+        }
         on.click={if event.click_count == 0 { performance.tap(finger) }}
       >
         <b>{keys.letter(finger)}</b>

@@ -4,6 +4,7 @@ import icons { Icon }
 import widgets/dialog
 import ./controls { Switch }
 import ./performance
+import ./presses
 import ./repertoire { Listing }
 import ./rules/names { longest_name }
 
@@ -40,13 +41,17 @@ view Row(listing: Listing) {
     <h3>{listing.name}</h3>
     <p>"{listing.duration} · {listing.steps.with_noun("step", "steps")}"</p>
     <div>
-      <button class="small" aria-label="Play {listing.name}" on.click={play(listing.id, false)}>
+      <button
+        class="small"
+        aria-label="Play {listing.name}"
+        on.click={play(listing.id, false, event)}
+      >
         <Icon name={icons.play}/>"Play"
       </button>
       <button
         class="small outline"
         aria-label="Loop {listing.name}"
-        on.click={play(listing.id, true)}
+        on.click={play(listing.id, true, event)}
       >
         <Icon name={icons.repeat}/>"Loop"
       </button>
@@ -118,7 +123,7 @@ action ask_to_delete(listing: Listing) {
   }
 }
 
-fn play(id: Str, is_loop: Bool) {
+fn play(id: Str, is_loop: Bool, click: PointerEvent) {
   performance.play_again(id, is_loop, @counts_in)
-  Window.scroll_into_view("proscenium")
+  presses.show_stage(click)
 }

@@ -2,6 +2,7 @@
 import ./figure { Figure }
 import ./hands
 import ./performance
+import ./presses
 import ./rules/geometry { Point, point }
 import ./rules/hold { Hold }
 import ./rules/lessons { lesson_for }
@@ -23,6 +24,7 @@ pub view Stage() {
     // A mouse that only passes over the stage doesn't interrupt a demonstration or a replay.
     on.pointermove={if not performance.is_showing { follow(event) }}
     on.pointerdown={
+      if presses.is_second(event) { return }
       follow(event)
       if not event.touch and event.button == 0 { performance.tap(:rap) }
     }
