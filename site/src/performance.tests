@@ -162,3 +162,16 @@ test "a thump is heard as harder than a tick, and further out along the plank" {
   taps = knocks_heard().filter(blow => blow.source is :hand(_))
   expect taps.map(blow => (blow.x, blow.force.round_to(2))) == [(262.0, 0.47), (349.0, 1.0)]
 }
+
+test "twenty taps, 250 and 300 ms apart in turn, bring twenty beats of the tune" {
+  set_time_limit(120s)
+  tab = open_tab("/")
+  tab.set_frame_rate(20)
+  wait(100ms)
+  for tap in 0..20 {
+    notes = melody_heard().size
+    tab.press("f")
+    expect melody_heard().size > notes
+    wait(if tap % 2 == 0 { 250ms } else { 300ms })
+  }
+}

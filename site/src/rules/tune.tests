@@ -27,3 +27,16 @@ test "the tune stays in G major, and comes round after 64 beats" {
     expect notes.all(note => [7, 9, 11, 0, 2, 4, 6].has(note.pitch % 12))
   }
 }
+
+// The times of the taps that bring a beat.
+fn beats_of(taps: [Int]) -> List<Int> {
+  var player = Accompanist()
+  taps.filter(time => not player.follow(time).is_empty())
+}
+
+test "an uneven hand at 220 bpm gets every beat, and a tap within 200 ms of a beat gets none" {
+  uneven = List.filled_by(20, i => i / 2 * 550 + i % 2 * 250)
+  expect beats_of(uneven) == uneven
+  expect beats_of([0, 150, 300, 450, 600]) == [0, 300, 600]
+  expect beats_of([0, 200]) == [0] and beats_of([0, 201]) == [0, 201]
+}
