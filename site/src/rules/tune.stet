@@ -1,5 +1,6 @@
 // A squeezebox player who follows the drummer. Each tap brings the next beat of a jig, played at
 // the pace of the tapping.
+import ./show { fastest_tempo }
 
 // This is "The Kesh", a traditional Irish jig. Each word is a beat of three notes, named as in ABC
 // notation, and a dash holds the note before it.
@@ -29,6 +30,15 @@ pub fn Accompanist.new() -> Accompanist { Accompanist {} }
 
 // Gives the notes to play for a tap at this time.
 pub fn Accompanist.follow(edit self, time: Int) -> List<Note> {
+  // A tap is a mere ornament just if it's 200 ms or less after the last that brought a beat.
+  claim result.is_empty() == (old @last_played is some(before) and time - before <= 200)
+  claim if result.is_empty() { identical(self, old self) } else { @last_played == time }
+
+  // No tempo that the page can ask for loses a beat, even if each tap is 35 ms off.
+  claim if old @last_played is some(before) and time - before >= 60000 / fastest_tempo - 2 * 35 {
+    not result.is_empty()
+  }
+
   if @last_played is some(before) {
     gap = time - before
     if gap < shortest_beat { return [] }
