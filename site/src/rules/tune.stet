@@ -15,8 +15,8 @@ const melody: List<Text> = [first_part, first_part, second_part, second_part].jo
 // There's one major chord for each beat.
 const chords = "GGDDCGGDGGDDCGDG".repeat(2) + "GGCGGGDDGGCGGDDG".repeat(2)
 
-// Taps that come quicker than the shortest beat are only ornaments. These are in milliseconds.
-const shortest_beat = 260
+// A tap that comes this soon after a beat is only an ornament. These are in milliseconds.
+const longest_ornament = 200
 const longest_beat = 900
 const usual_beat = 480
 const longest_wait = 4000
@@ -41,7 +41,7 @@ pub fn Accompanist.follow(edit self, time: Int) -> List<Note> {
 
   if @last_played is some(before) {
     gap = time - before
-    if gap < shortest_beat { return [] }
+    if gap <= longest_ornament { return [] }
     if gap <= longest_beat { @pace = gap }
     if gap > longest_wait { self = Accompanist() }
   }
