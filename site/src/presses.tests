@@ -154,3 +154,16 @@ test "a second press that lands on Delete opens no dialog, however long it's hel
   device.press(place)
   expect device.tab.is_visible("Delete this dance?")
 }
+
+test "after a press has been ignored, a dialog that a key opens still takes a click" {
+  set_time_limit(120s)
+  device = with_six_dances((1366, 768))
+  (opener, closer) = each(("Rename Dance 1", "Cancel"), ("Delete Dance 1", "Keep it"))
+  place = device.center("Play Dance 6")
+  device.press(place)
+  device.press(place)
+  wait(1s)
+  device.tab.press_in(opener, "enter")
+  device.tab.click(closer)
+  expect device.tab.count(css("dialog[open]")) == 0
+}
