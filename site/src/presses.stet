@@ -34,7 +34,7 @@ pub fn show_stage(click: PointerEvent) {
 // A control that acts on `pointerdown` has to ask this, since it hears the press first.
 pub fn is_second(event: PointerEvent) -> Bool { repeats_start(press_of(event)) }
 
-// Every `pointerdown` on the page ends up here.
+// Every `pointerdown` ends up here, unless it's in a dialog.
 pub fn hear(event: PointerEvent) {
   @latest = press_of(event)
   if @is_ignoring { event.prevent_default() }
@@ -44,6 +44,8 @@ pub fn hear(event: PointerEvent) {
 task ignore_the_rest {
   run while @start is not none
 
+  // Any new press ends the last one, even if `hear` never gets it.
+  window.on_pointerdown(_ => @latest = none, capture: true)
   window.on_touchstart(touch => cancel_if_ignored(touch), capture: true, passive: false)
   window.on_click(click => if click.detail > 0 { cancel_if_ignored(click) }, capture: true)
   await until false
