@@ -1,13 +1,11 @@
 // These tests use the browser's real Web Audio.
-import test_tabs { BoundingBox, BrowserTab, becomes_true, css, open_blank_tab, open_tab, wait }
+import test_tabs { BoundingBox, BrowserTab, becomes_true, css, open_tab, wait }
+import ./driving { open_slowly, record_a_tap }
 
 with test_tabs
 
 test "the page fits a phone, with the stage and the pads on screen together" {
-  tab = open_blank_tab()
-  tab.add_touch_screen()
-  tab.resize(360, 700)
-  tab.visit("/")
+  tab = open_slowly(size: (360, 700), has_touch: true)
   tab.tap("Show me the mule kick")
   tab.tap("Stop")
   expect tab.is_visible(css(".for-touch")) and not tab.overflows_horizontally(css("html"))
@@ -38,15 +36,6 @@ test "in a small window, the words on the stage stay apart" {
   expect not tab.bounding_box(css("#prompt p")).overlaps(tab.bounding_box(css("#stance")))
 }
 
-fn open_phone(width: Int, height: Int) -> BrowserTab {
-  tab = open_blank_tab()
-  tab.add_touch_screen()
-  tab.resize(width, height)
-  tab.visit("/")
-  tab.set_frame_rate(20)
-  tab
-}
-
 // Every match is wholly in the window, and the page hasn't been scrolled.
 fn expect_in_view(tab: BrowserTab, selector: Str, width: Int, height: Int) {
   expect tab.bounding_box(css("html")).y == 0.0
@@ -59,7 +48,7 @@ fn expect_in_view(tab: BrowserTab, selector: Str, width: Int, height: Int) {
 test "on a phone held sideways, each pad makes him strike the plank, all in view" {
   set_time_limit(120s)
   (width, height) = each((844, 390), (667, 375))
-  tab = open_phone(width, height)
+  tab = open_slowly(size: (width, height), has_touch: true)
   expect_in_view(tab, "#stage, #doll, .pad", width, height)
   wait(3s)
   for pad in ["Tick", "Pat", "Rap", "Thump"] {
@@ -84,7 +73,7 @@ const phones = [(320, 568), (360, 640), (375, 667), (360, 800), (390, 844), (430
 
 test "on any phone, either way up, the stage and big enough pads are in view together" {
   set_time_limit(120s)
-  tab = open_phone(390, 800)
+  tab = open_slowly(size: (390, 800), has_touch: true)
   for (short, long) in phones {
     // The browser's own bars may take some of the height.
     for (width, height) in [(short, long), (long, short), (long, short - 60)] {
@@ -102,8 +91,7 @@ test "on any phone, either way up, the stage and big enough pads are in view tog
 
 test "the first screen has the stage, the pads, the switches, and the tape with its whole legend" {
   (width, height) = each((390, 800), (1366, 768))
-  tab = if width < height { open_phone(width, height) } else { open_tab("/") }
-  tab.resize(width, height)
+  tab = open_slowly(size: (width, height), has_touch: width < height)
   expect_in_view(tab, "#proscenium, .pad, .options, #tape, .legend span", width, height)
   expect tab.texts(css(".legend span"))
     == ["Left foot", "H heel", "→ foot flying forward", "Right foot", "T toe", "← foot flying back"]
@@ -116,7 +104,7 @@ fn boxes(tab: BrowserTab, selector: Str) -> List<BoundingBox> {
 test "through a wild dance, no caption is anywhere that a foot goes, or on a control" {
   set_time_limit(180s)
   (width, height) = each((360, 700), (667, 375), (1366, 768))
-  tab = open_phone(width, height)
+  tab = open_slowly(size: (width, height), has_touch: true)
   var words = List<BoundingBox>(), uncovered = boxes(tab, "button, input"), most_runs = 0
   for beat in 0..36 {
     if beat % 12 == 0 {
@@ -141,9 +129,7 @@ test "through a wild dance, no caption is anywhere that a foot goes, or on a con
 test "at each size, with no scrolling, he can be recorded from the pads, and the time is seen" {
   set_time_limit(180s)
   (width, height) = each((1366, 768), (390, 800), (844, 390), (667, 375))
-  tab = if width < 1000 { open_phone(width, height) } else { open_tab("/") }
-  tab.resize(width, height)
-  tab.set_frame_rate(20)
+  tab = open_slowly(size: (width, height), has_touch: width < 1000)
 
   // On a phone held sideways, the tape has always been below the first screen.
   wanted = "#proscenium, .pad, .options > *, #recording span"
@@ -180,8 +166,9 @@ test "on other laptops too, Record pushes no pad or switch off the first screen"
 test "Play and Loop bring the stage into view, and a wide name covers no foot or control" {
   set_time_limit(240s)
   (width, height) = each((1366, 768), (390, 800), (844, 390), (667, 375))
-  tab = open_phone(width, height)
-  for key in ["down", "down", "down", "down", "left", "left", "r", "f", "r"] { tab.press(key) }
+  tab = open_slowly(size: (width, height), has_touch: true)
+  for key in ["down", "down", "down", "down", "left", "left"] { tab.press(key) }
+  record_a_tap(tab)
   name = "W".repeat(40)
   tab.tap("Rename Dance 1")
   for key in ["f", "r", "left", "a"] { tab.press(key) }
@@ -216,9 +203,8 @@ test "Play and Loop bring the stage into view, and a wide name covers no foot or
 test "at each size, the count's number is large and in view, and covers no foot, control or word" {
   set_time_limit(240s)
   (width, height) = each((1366, 768), (390, 800), (844, 390), (667, 375))
-  tab = open_phone(width, height)
-  wait(100ms)
-  for key in ["r", "f", "r"] { tab.press(key) }
+  tab = open_slowly(size: (width, height), has_touch: true)
+  record_a_tap(tab)
   tab.tap("Count me in")
   tab.scroll_by(css("#dances h2"), 0.0, 2000.0)
   expect tab.bounding_box(css("#proscenium")).y < -10.0
@@ -240,7 +226,7 @@ fn welcome(tab: BrowserTab) -> Text { tab.texts(css(".welcome")).join("") }
 
 test "on a phone, the welcome says to tap a pad, and the drawn plank doesn't drum" {
   (width, height) = each((390, 800), (844, 390))
-  tab = open_phone(width, height)
+  tab = open_slowly(size: (width, height), has_touch: true)
   tab.finger_down(css("#stage"), 500.0, 526.0)
   tab.finger_up()
   expect welcome(tab) == "Tap a pad, and he'll dance." and tab.count(css(".pad.lit")) == 0
@@ -252,9 +238,11 @@ test "on any screen, the welcome agrees with the heading, and doing as it says m
   set_time_limit(120s)
   (width, height) = each((320, 568), (844, 390), (768, 1024), (1366, 768))
   has_touch = each(false, true)
-  tab = if has_touch { open_phone(width, height) } else { open_tab("/") }
-  tab.resize(width, height)
-  expect tab.count(css("#tape .mark")) == 0
+  tab = open_slowly(size: (width, height), has_touch: has_touch)
+
+  // He lands by himself as the page opens, so only a mark that comes after that is the tap's.
+  wait(5s)
+  marks = tab.count(css("#tape .mark"))
   match welcome(tab) {
     "Tap a pad, and he'll dance." => {
       expect tab.has_text(css("main > header"), "Drum on the four pads.")
@@ -269,5 +257,5 @@ test "on any screen, the welcome agrees with the heading, and doing as it says m
   }
 
   expect welcome(tab) == "" and tab.count(css(".pad.lit")) == 1
-  expect becomes_true(1s, () => tab.count(css("#tape .mark")) > 0)
+  expect becomes_true(1s, () => tab.count(css("#tape .mark")) > marks)
 }

@@ -1,4 +1,5 @@
-import test_tabs { BrowserTab, css, open_tab, wait }
+import test_tabs { BrowserTab, css, wait }
+import ./driving { open_slowly, record, record_a_tap }
 import ./listening { FakeSpeaker, knocks_heard, melody_heard, taps_heard }
 import ./rules/contact { Tap }
 import ./rules/timbre { Blow }
@@ -6,25 +7,12 @@ import ./speaker { Speaker }
 
 with test_tabs, Speaker = FakeSpeaker {}
 
-// At 20 frames a second, a test can tap at any multiple of 50 ms.
-pub fn open_slowly() -> BrowserTab {
-  tab = open_tab("/")
-  tab.set_frame_rate(20)
-  wait(100ms)
-  tab
-}
-
 pub fn listed(tab: BrowserTab) -> List<Text> { tab.texts(css("#dances h3")) }
 
 pub fn sign(tab: BrowserTab) -> Text { tab.texts(css("#recording")).join("") }
 
 fn durations(tab: BrowserTab) -> List<Text> {
   tab.texts(css("#dances li p")).map(line => "{line.cut(' ').0}")
-}
-
-pub fn record_a_tap(tab: BrowserTab) {
-  for key in ["r", "f", "r"] { tab.press(key) }
-  wait(50ms)
 }
 
 test "with no tap, Record waits, and nothing is kept" {
@@ -244,13 +232,7 @@ test "two minutes of a kept beat and a moving stick end at 2:00, and replay afte
 test "a loop comes round a beat after the last tap, and the tune goes on" {
   set_time_limit(120s)
   tab = open_slowly()
-  tab.press("r")
-  for (key, pause) in [("f", 400ms), ("a", 400ms), ("s", 600ms), ("d", 2600ms)] {
-    tab.press(key)
-    wait(pause)
-  }
-
-  tab.press("r")
+  record(tab, jig)
   recorded_tune = melody_heard()
   var log = Log()
   tab.click("Loop Dance 1")
@@ -266,21 +248,12 @@ test "a loop comes round a beat after the last tap, and the tune goes on" {
   expect hint(tab) == playing
 }
 
-fn with_thumps() -> BrowserTab {
-  tab = open_slowly()
-  tab.press("r")
-  for _ in 0..6 {
-    tab.press("f")
-    wait(400ms)
-  }
-
-  tab.press("r")
-  tab
-}
+const thumps = [("f", 400ms); 6]
 
 test "a replay turns off the kept beat, leaves the player's own alone, and can be stopped halfway" {
   set_time_limit(120s)
-  tab = with_thumps()
+  tab = open_slowly()
+  record(tab, thumps)
   tab.type("Tempo", "100")
   tab.press("a")
   tab.click("Keep the beat")
@@ -311,7 +284,8 @@ test "a replay turns off the kept beat, leaves the player's own alone, and can b
 
 test "a tap takes over a replay, and the book counts the steps that begin from then on" {
   set_time_limit(120s)
-  tab = with_thumps()
+  tab = open_slowly()
+  record(tab, thumps)
   tab.click("Clear")
   tab.click("Clear it")
   tab.reload()
@@ -356,7 +330,8 @@ test "whatever ends a demonstration ends a loop, and so does Record" {
 }
 
 test "Play keeps the recording that it interrupts, and a replay waits while its tab is hidden" {
-  tab = with_thumps()
+  tab = open_slowly()
+  record(tab, thumps)
   tab.press("r")
   tab.press("a")
   tab.click("Play Dance 1")
@@ -367,16 +342,10 @@ test "Play keeps the recording that it interrupts, and a replay waits while its 
   expect taps_heard()[6..] == [:tick, :thump] and hint(tab) == playing
 }
 
-// Records these keys, each with the pause that follows it, and turns on Count me in.
+// Opens the page with this dance kept, and Count me in turned on.
 fn with_count(taps: [(Str, Duration)]) -> BrowserTab {
   tab = open_slowly()
-  tab.press("r")
-  for (key, pause) in taps {
-    tab.press(key)
-    wait(pause)
-  }
-
-  tab.press("r")
+  record(tab, taps)
   tab.click("Count me in")
   tab
 }

@@ -1,4 +1,5 @@
 import test_tabs { BrowserTab, css, open_tab, wait }
+import ./driving { open_slowly }
 import ./listening { FakeSpeaker, footfalls_heard, knocks_heard, melody_heard, taps_heard }
 import ./reading { drawn_at }
 import ./rules/geometry { Point }
@@ -165,9 +166,7 @@ test "a thump is heard as harder than a tick, and further out along the plank" {
 
 test "twenty taps, 250 and 300 ms apart in turn, bring twenty beats of the tune" {
   set_time_limit(120s)
-  tab = open_tab("/")
-  tab.set_frame_rate(20)
-  wait(100ms)
+  tab = open_slowly()
   for tap in 0..20 {
     notes = melody_heard().size
     tab.press("f")

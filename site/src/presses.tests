@@ -1,5 +1,5 @@
-import test_tabs { BrowserTab, css, open_blank_tab, wait }
-import ./dances { record_a_tap }
+import test_tabs { BrowserTab, css, wait }
+import ./driving { open_slowly, record, record_a_tap }
 import ./listening { FakeSpeaker, taps_heard }
 import ./rules/contact { Tap }
 import ./rules/geometry { Point, point }
@@ -10,15 +10,10 @@ with test_tabs, Speaker = FakeSpeaker {}
 // A small window is a phone's, and is pressed with a finger.
 data Device { tab: BrowserTab, height: Int, has_touch: Bool }
 
-fn open_device(size: (Int, Int)) -> Device {
+fn Device.new(size: (Int, Int)) -> Device {
   (width, height) = size
-  device = Device { tab: open_blank_tab(), height, has_touch: width < 1000 }
-  if device.has_touch { device.tab.add_touch_screen() }
-  device.tab.resize(width, height)
-  device.tab.visit("/")
-  device.tab.set_frame_rate(20)
-  wait(100ms)
-  device
+  has_touch = width < 1000
+  Device { tab: open_slowly(size: size, has_touch: has_touch), height, has_touch }
 }
 
 // Scrolls a button as near to the middle of the window as it goes, and gives its place there.
@@ -51,15 +46,9 @@ const playing = "Playing Dance 6. Tap to take over."
 // Dance 6 is a Thump and a Pat, half a second apart, and lasts a second. The Pat is the player's
 // finger.
 fn with_six_dances(size: (Int, Int)) -> Device {
-  device = open_device(size)
+  device = Device(size)
   for _ in 0..5 { record_a_tap(device.tab) }
-  device.tab.press("r")
-  for key in ["f", "s"] {
-    device.tab.press(key)
-    wait(500ms)
-  }
-
-  device.tab.press("r")
+  record(device.tab, [("f", 500ms), ("s", 500ms)])
   device
 }
 
@@ -88,7 +77,7 @@ test "a double press on Play begins the dance once, and it plays to its end" {
 
 test "a double press on a step's play button leaves its demonstration running" {
   set_time_limit(120s)
-  device = open_device(each((1366, 768), (390, 800)))
+  device = Device(each((1366, 768), (390, 800)))
   place = device.center("Show me the toe shuffle")
   device.press(place)
   wait(150ms)

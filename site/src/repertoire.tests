@@ -1,15 +1,10 @@
 import test_tabs { BrowserTab, css, wait }
-import ./dances { listed, open_slowly, record_a_tap, sign }
+import ./dances { listed, sign }
+import ./driving { open_slowly, open_with_dances, record, record_a_tap }
 import ./listening { FakeSpeaker, footfalls_heard, taps_heard }
 import ./speaker { Speaker }
 
 with test_tabs, Speaker = FakeSpeaker {}
-
-fn open_with_dances(count: Int) -> BrowserTab {
-  tab = open_slowly()
-  for _ in 0..count { record_a_tap(tab) }
-  tab
-}
 
 fn delete_in(tab: BrowserTab, name: Str) {
   tab.click("Delete {name}")
@@ -133,9 +128,7 @@ test "if two tabs each record a twelfth dance, neither is lost" {
 test "the stage says for three seconds what each dance was kept as, however it ended" {
   set_time_limit(120s)
   tab = open_with_dances(1)
-  for key in ["r", "f", "a"] { tab.press(key) }
-  wait(1s)
-  tab.press("r")
+  record(tab, [("f", 0s), ("a", 1s)])
   wait(2990ms)
   expect sign(tab) == "Kept as Dance 2"
   wait(10ms)
@@ -170,8 +163,7 @@ test "a dance that the browser won't store is said not to be saved, and still pl
   tab = open_with_dances(1)
   tab.set_storage_full(true)
   expect tab.count(css("#dances .alert")) == 0
-  for key in ["r", "a", "r"] { tab.press(key) }
-  wait(50ms)
+  record_a_tap(tab, key: "a")
   expect sign(tab) == "Dance not saved"
   wait(1s)
   expect sign(tab) == "Dance not saved" and tab.has_text(css("#dances .alert"), "wasn't saved")
