@@ -1,6 +1,7 @@
 // These tests use the browser's real Web Audio.
 import test_tabs { BoundingBox, BrowserTab, becomes_true, css, open_tab, wait }
 import ./driving { open_slowly, record_a_tap }
+import ./reading { count_number, hint, listed, sign, welcome }
 
 with test_tabs
 
@@ -144,13 +145,13 @@ test "at each size, with no scrolling, he can be recorded from the pads, and the
     wait(400ms)
   }
 
-  expect tab.texts(css("#recording")) == ["Recording 0:01"]
+  expect sign(tab) == "Recording 0:01"
   expect_in_view(tab, wanted, width, height)
   expect tab.bounding_boxes(css(".pad")) == pads and not tab.overflows_horizontally(css(".record"))
   expect pads.all(pad => pad.width >= 44.0)
   tab.tap("Stop recording")
-  expect tab.texts(css("#dances h3")) == ["Dance 1"]
-  expect tab.texts(css("#recording")) == ["Kept as Dance 1"]
+  expect listed(tab) == ["Dance 1"]
+  expect sign(tab) == "Kept as Dance 1"
   expect_in_view(tab, wanted, width, height)
 }
 
@@ -178,8 +179,8 @@ test "Play and Loop bring the stage into view, and a wide name covers no foot or
   tab.tap("Delete {name}")
   expect not tab.overflows_horizontally(css("dialog"))
   tab.tap("Keep it")
-  listed = tab.bounding_box(css("#dances h3"))
-  expect not boxes(tab, "button, input").any(control => control.overlaps(listed))
+  name_box = tab.bounding_box(css("#dances h3"))
+  expect not boxes(tab, "button, input").any(control => control.overlaps(name_box))
   expect not tab.overflows_horizontally(css("html, #dances h3"))
 
   for button in ["Play", "Loop"] {
@@ -190,13 +191,13 @@ test "Play and Loop bring the stage into view, and a wide name covers no foot or
     expect stage.y > -1.0 and stage.y + stage.height < F64(height) + 1.0
   }
 
-  expect tab.texts(css("#prompt p")) == ["Playing {name}. Tap to take over."]
-  hint = tab.bounding_box(css("#prompt p"))
+  expect hint(tab) == "Playing {name}. Tap to take over."
+  hint_box = tab.bounding_box(css("#prompt p"))
   expect not tab.overflows_horizontally(css("html, #prompt p"))
-  expect not boxes(tab, "button, input, #stance").any(control => control.overlaps(hint))
+  expect not boxes(tab, "button, input, #stance").any(control => control.overlaps(hint_box))
   for _ in 0..20 {
     wait(50ms)
-    expect not boxes(tab, ".leg .tip").any(foot => foot.overlaps(hint))
+    expect not boxes(tab, ".leg .tip").any(foot => foot.overlaps(hint_box))
   }
 }
 
@@ -212,7 +213,7 @@ test "at each size, the count's number is large and in view, and covers no foot,
   stage = tab.bounding_box(css("#proscenium"))
   expect stage.y > -1.0 and stage.y + stage.height < F64(height) + 1.0
   for time in 0..2000 by 250 {
-    expect tab.texts(css("#count")) == ["{time / 500 + 1}"]
+    expect count_number(tab) == "{time / 500 + 1}"
     number = tab.bounding_box(css("#count"))
     expect number.height > 72.0 and number.y > stage.y
     expect number.x + number.width < stage.x + stage.width
@@ -221,8 +222,6 @@ test "at each size, the count's number is large and in view, and covers no foot,
     wait(250ms)
   }
 }
-
-fn welcome(tab: BrowserTab) -> Text { tab.texts(css(".welcome")).join("") }
 
 test "on a phone, the welcome says to tap a pad, and the drawn plank doesn't drum" {
   (width, height) = each((390, 800), (844, 390))

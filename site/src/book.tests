@@ -1,5 +1,6 @@
 import test_tabs { BrowserTab, css, open_blank_tab, open_tab, wait }
 import ./listening { FakeSpeaker }
+import ./reading { steps_begun_after }
 import ./speaker { Speaker }
 
 with test_tabs, Speaker = FakeSpeaker {}
@@ -69,15 +70,9 @@ fn expect_only_own_steps(watching: Duration) {
   tab.set_frame_rate(20)
   tab.click("Watch a dance")
   wait(watching)
-  var shown = tab.count(css("#tape .mark")), danced = List<Text>()
+  marks = tab.count(css("#tape .mark"))
   dance_a_little(tab)
-  for place in 1..=tab.count(css("#tape li")) {
-    entry = "#tape li:nth-child({place})"
-    if shown <= 0 { danced += tab.texts(css("{entry} small")) }
-    shown -= tab.count(css("{entry} .mark"))
-  }
-
-  expect_counts(tab, danced)
+  expect_counts(tab, steps_begun_after(tab, marks))
 }
 
 test "whenever the player takes over, the book gets just the steps that begin after that" {

@@ -1,19 +1,11 @@
 import test_tabs { BrowserTab, css, wait }
 import ./driving { open_slowly, record, record_a_tap }
-import ./listening { FakeSpeaker, knocks_heard, melody_heard, taps_heard }
+import ./listening { FakeSpeaker, Log, knocks_heard, melody_heard, taps_heard }
+import ./reading { book, count_number, durations, hint, listed, sign, stance, steps_begun_after }
 import ./rules/contact { Tap }
-import ./rules/timbre { Blow }
 import ./speaker { Speaker }
 
 with test_tabs, Speaker = FakeSpeaker {}
-
-pub fn listed(tab: BrowserTab) -> List<Text> { tab.texts(css("#dances h3")) }
-
-pub fn sign(tab: BrowserTab) -> Text { tab.texts(css("#recording")).join("") }
-
-fn durations(tab: BrowserTab) -> List<Text> {
-  tab.texts(css("#dances li p")).map(line => "{line.cut(' ').0}")
-}
 
 test "with no tap, Record waits, and nothing is kept" {
   tab = open_slowly()
@@ -102,28 +94,6 @@ test "a recording in a hidden tab ends and is kept without waiting to be shown" 
 
 const playing = "Playing Dance 1. Tap to take over."
 
-fn hint(tab: BrowserTab) -> Text { tab.texts(css("#prompt p")).join("") }
-
-fn book(tab: BrowserTab) -> List<Text> { tab.texts(css("aside h4")) }
-
-// Each knock with its moment, and the number of the speaker's calls that have been gone through.
-data Log { seen: Int, now: Int = 0, knocks: List<(Int, Blow)> = [] }
-
-fn Log.new() -> Log { Log { seen: knocks_heard().size } }
-
-// Lets this many frames pass, each of this many milliseconds.
-fn Log.listen(edit self, frames: Int, frame: Int = 50) {
-  for _ in 0..frames {
-    wait(Duration.from_ms(frame))
-    for call in Speaker.knock.calls[@seen..] {
-      @knocks.push((@now + call.args.delay, call.args.blow))
-    }
-
-    @seen = Speaker.knock.calls.size
-    @now += frame
-  }
-}
-
 // The tape's latest entries, which between them hold this many contacts.
 fn tape_of(tab: BrowserTab, contacts: Int) -> List<Text> {
   var entries = List<Text>(), left = contacts
@@ -155,7 +125,7 @@ test "a dance recorded in mid swing replays exactly from rest, from a kick and a
   }
 
   tab.press("r")
-  (tape, stance) = (tab.texts(css("#tape li")).reversed()[..20], tab.texts(css("#stance")))
+  (tape, last_stance) = (tab.texts(css("#tape li")).reversed()[..20], stance(tab))
   expect listed(tab) == ["Dance 1"] and first.knocks.size > 80
   for before in 0..3 {
     if before == 0 { wait(6s) }
@@ -173,10 +143,9 @@ test "a dance recorded in mid swing replays exactly from rest, from a kick and a
     tab.click("Play Dance 1")
     again.listen(10000 / frame, frame: frame)
     expect again.knocks == first.knocks and hint(tab) == playing
-    expect tab.texts(css("#tape li")).reversed()[..20] == tape
-      and tab.texts(css("#stance")) == stance
+    expect tab.texts(css("#tape li")).reversed()[..20] == tape and stance(tab) == last_stance
     wait(50ms)
-    expect hint(tab) == "" and book(tab) == counts and tab.texts(css("#stance")) == stance
+    expect hint(tab) == "" and book(tab) == counts and stance(tab) == last_stance
   }
 }
 
@@ -237,8 +206,7 @@ test "a loop comes round a beat after the last tap, and the tune goes on" {
   var log = Log()
   tab.click("Loop Dance 1")
   log.listen(108)
-  taps = log.knocks.filter(((_, blow)) => blow.source is :hand(_))
-  expect taps.map(((moment, _)) => moment)
+  expect log.taps().map(((moment, _)) => moment)
     == [0, 400, 800, 1400, 1800, 2200, 2600, 3200, 3600, 4000, 4400, 5000]
   expect taps_heard()[4..] == [0; 3].flat_map(_ => [Tap.thump, :tick, :pat, :rap])
 
@@ -276,10 +244,7 @@ test "a replay turns off the kept beat, leaves the player's own alone, and can b
 
   tab.click("Keep the beat")
   log.listen(30)
-  expect log.knocks
-      .filter(((_, blow)) => blow.source is :hand(_))
-      .map(((moment, blow)) => (moment, blow.source))
-    == [(1000, :hand(:tick)), (1600, :hand(:tick)), (2200, :hand(:tick))]
+  expect log.taps() == [(1000, :tick), (1600, :tick), (2200, :tick)]
 }
 
 test "a tap takes over a replay, and the book counts the steps that begin from then on" {
@@ -293,17 +258,13 @@ test "a tap takes over a replay, and the book counts the steps that begin from t
   tab.click("Play Dance 1")
   wait(1900ms + 50ms * each(0..4))
   expect tab.count(css("#tape small")) > 0 and tab.is_visible("0 of 9 danced")
-  var shown = tab.count(css("#tape .mark")), own = 0
+  marks = tab.count(css("#tape .mark"))
   for _ in 0..7 {
     tab.press("s")
     wait(400ms)
   }
 
-  for place in 1..=tab.count(css("#tape li")) {
-    if shown <= 0 { own += tab.count(css("#tape li:nth-child({place}) small")) }
-    shown -= tab.count(css("#tape li:nth-child({place}) .mark"))
-  }
-
+  own = steps_begun_after(tab, marks).size
   counts = tab.texts(css("aside h4 small")).filter_map(count => count.replace("×", "").to_int())
   expect own > 0 and counts.sum() == own and hint(tab) == ""
 }
@@ -363,14 +324,6 @@ const counted_jig = [
   (3000, :rap),
 ]
 
-fn number(tab: BrowserTab) -> Text { tab.texts(css("#count")).join("") }
-
-fn Log.taps(self) -> List<(Int, Tap)> {
-  @knocks.filter_map(((moment, blow)) => {
-    if blow.source is :hand(finger) { some((moment, finger)) } else { none }
-  })
-}
-
 test "Play is counted in with four knocks and four numbers, and then the dance is the same" {
   set_time_limit(240s)
   tab = with_count(jig)
@@ -382,7 +335,7 @@ test "Play is counted in with four knocks and four numbers, and then the dance i
   var log = Log()
   tab.click("Play Dance 1")
   while log.now < 5600 {
-    expect number(tab) == if log.now < 1600 { "{log.now / 400 + 1}" } else { "" }
+    expect count_number(tab) == if log.now < 1600 { "{log.now / 400 + 1}" } else { "" }
     expect tab.is_visible("Lifted high, upright") == (log.now < 1600) and hint(tab) == playing
     log.listen(1, frame: frame)
   }
@@ -404,7 +357,7 @@ test "a loop is counted in once, and the tune starts with its first tap and goes
   log.listen(1)
   expect Speaker.note.calls[notes].args.note.delay == 0
   while log.now < 5250 {
-    expect number(tab) == ""
+    expect count_number(tab) == ""
     log.listen(1)
   }
 
@@ -429,7 +382,7 @@ test "whatever ends a replay ends its count" {
   tab = with_count(jig)
   tab.click("Play Dance 1")
   wait(600ms)
-  expect hint(tab) == playing and number(tab) == "2" and taps_heard()[4..] == [:tick, :tick]
+  expect hint(tab) == playing and count_number(tab) == "2" and taps_heard()[4..] == [:tick, :tick]
   each(
     tab.click("Stop"),
     tab.press("s"),
@@ -439,9 +392,9 @@ test "whatever ends a replay ends its count" {
     tab.click("Keep the beat"),
     tab.click("Show me the heel kick"),
   )
-  expect number(tab) == "" and hint(tab) != playing
+  expect count_number(tab) == "" and hint(tab) != playing
   wait(2s)
-  expect not taps_heard()[6..].any(tap => tap is :tick | :thump) and number(tab) == ""
+  expect not taps_heard()[6..].any(tap => tap is :tick | :thump) and count_number(tab) == ""
 }
 
 test "a count that's cut short lowers him to the dance's stance, and the next tap has its tune" {
@@ -467,7 +420,7 @@ test "Play during a count starts a new one from 1" {
   wait(600ms)
   var log = Log()
   tab.click("Play Dance 1")
-  expect number(tab) == "1" and tab.is_visible("Lifted high, upright")
+  expect count_number(tab) == "1" and tab.is_visible("Lifted high, upright")
   log.listen(62)
   expect log.taps() == counted_jig
 }
@@ -481,7 +434,7 @@ test "the switch opens off, and is read only as Play is pressed" {
   for is_counted in [false, true, false] {
     var log = Log()
     tab.click("Play Dance 1")
-    expect number(tab) == if is_counted { "1" } else { "" }
+    expect count_number(tab) == if is_counted { "1" } else { "" }
     log.listen(12)
     tab.click("Count me in")
     log.listen(50)
@@ -498,11 +451,11 @@ test "a demonstration and a recording have no count" {
   tab = with_count([("f", 1s)])
   tab.click("Watch a dance")
   wait(50ms)
-  expect number(tab) == "" and taps_heard() == [:thump, :rap]
+  expect count_number(tab) == "" and taps_heard() == [:thump, :rap]
   tab.click("Record")
   tab.press("s")
   wait(2s)
-  expect number(tab) == "" and sign(tab) == "Recording 0:02"
+  expect count_number(tab) == "" and sign(tab) == "Recording 0:02"
   expect taps_heard() == [:thump, :rap, :pat]
 }
 
@@ -513,7 +466,7 @@ test "with the sound off, the numbers show and nothing is heard" {
   heard = (knocks_heard(), melody_heard())
   tab.click("Play Dance 1")
   for shown in ["1", "2", "3", "4", ""] {
-    expect number(tab) == shown
+    expect count_number(tab) == shown
     wait(400ms)
   }
 
@@ -538,5 +491,5 @@ test "a count waits while its tab is hidden" {
   tab.hide()
   wait(10s)
   tab.show()
-  expect number(tab) == "2" and taps_heard() == [:thump, :tick, :tick]
+  expect count_number(tab) == "2" and taps_heard() == [:thump, :tick, :tick]
 }

@@ -1,6 +1,7 @@
 import test_tabs { BrowserTab, css, wait }
 import ./driving { open_slowly, record, record_a_tap }
 import ./listening { FakeSpeaker, taps_heard }
+import ./reading { book, hint }
 import ./rules/contact { Tap }
 import ./rules/geometry { Point, point }
 import ./speaker { Speaker }
@@ -39,9 +40,7 @@ fn Device.press(self, place: Point, held: Duration = 0s) {
   }
 }
 
-fn Device.hint(self) -> Text { @tab.texts(css("#prompt p")).join("") }
-
-const playing = "Playing Dance 6. Tap to take over."
+const playing_the_sixth = "Playing Dance 6. Tap to take over."
 
 // Dance 6 is a Thump and a Pat, half a second apart, and lasts a second. The Pat is the player's
 // finger.
@@ -58,15 +57,15 @@ test "a double press on Play begins the dance once, and it plays to its end" {
   tab = device.tab
   is_counted = each(true, false)
   if is_counted { tab.press_in("Count me in", "space") }
-  (book, before) = (tab.texts(css("aside h4")), taps_heard().size)
+  (counts, before) = (book(tab), taps_heard().size)
   place = device.center("Play Dance 6")
   device.press(place)
   wait(150ms)
   device.press(place)
   wait(if is_counted { 2850ms } else { 850ms })
-  expect device.hint() == playing
+  expect hint(tab) == playing_the_sixth
   wait(50ms)
-  expect device.hint() == "" and tab.texts(css("aside h4")) == book
+  expect hint(tab) == "" and book(tab) == counts
 
   // A kept beat shows which finger is the player's.
   tab.press_in("Keep the beat", "space")
@@ -83,7 +82,7 @@ test "a double press on a step's play button leaves its demonstration running" {
   wait(150ms)
   device.press(place)
   wait(1s)
-  expect device.hint() == "Tap to take over."
+  expect hint(device.tab) == "Tap to take over."
 }
 
 test "a press on the stage takes over just if it's over half a second later, or 30 pixels away" {
@@ -105,7 +104,7 @@ test "a press on the stage takes over just if it's over half a second later, or 
     wait(pause)
     before = taps_heard().size
     device.press(place + way)
-    expect (device.hint() != playing) == takes_over
+    expect (hint(device.tab) != playing_the_sixth) == takes_over
     expect taps_heard()[before..] == List.filled(Int(takes_over), Tap.rap)
     wait(1s)
   }
@@ -121,14 +120,14 @@ test "a key acts at once after a click, and so does a click after a key" {
     wait(150ms)
     device.press(place)
     if key == "f" { tab.press(key) } else { tab.press_in("Stop", key) }
-    expect device.hint() == ""
+    expect hint(tab) == ""
     wait(1s)
   }
 
   place = device.center("Play Dance 6")
   tab.press_in("Play Dance 6", "enter")
   device.press(place)
-  expect device.hint() == "" and taps_heard().last() == :rap
+  expect hint(tab) == "" and taps_heard().last() == :rap
 }
 
 test "a second press that lands on Delete opens no dialog, however long it's held" {

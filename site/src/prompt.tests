@@ -1,6 +1,6 @@
 import test_tabs { becomes_true, css, open_tab, wait }
-import ./listening { FakeSpeaker, footfalls_heard, taps_heard }
-import ./reading { numbers }
+import ./listening { FakeSpeaker, footfalls_heard, next_taps, taps_heard }
+import ./reading { hint, numbers }
 import ./rules/contact { Tap }
 import ./rules/steps { Step }
 import ./speaker { Speaker }
@@ -22,7 +22,7 @@ test "a lesson shows its step, and the book counts it only when the player follo
   expect becomes_true(9s, () => tab.is_visible("Heel kick!"))
   wait(14s)
   expect tab.texts(css("#found")) == ["0 of 9 danced"]
-  expect tab.texts(css("#prompt p")) == ["Your turn: point at the ring, and drum D at 160 bpm."]
+  expect hint(tab) == "Your turn: point at the ring, and drum D at 160 bpm."
   expect tab.texts(css(".step-heel_kick p")) == ["Knees bent, leaning back · Rap at 160 bpm"]
   expect numbers(tab, "#target", "transform") == [420.0, 437.5]
 
@@ -82,13 +82,8 @@ test "the page stops drumming when it's told to, or when the player takes over" 
   expect taps_heard().size == before and not tab.is_visible("Tap to take over.")
 }
 
-// The taps that are heard in the next 2.5 seconds, which is five at 100 bpm, nine at 200 or ten
-// at 220.
-fn next_taps() -> List<Tap> {
-  before = taps_heard().size
-  wait(2500ms)
-  taps_heard()[before..]
-}
+// This holds five beats at 100 bpm, nine at 200 or ten at 220.
+const a_while = 2500ms
 
 test "a demonstration plays its own beat, and leaves the player's tempo and finger alone" {
   set_time_limit(120s)
@@ -98,14 +93,14 @@ test "a demonstration plays its own beat, and leaves the player's tempo and fing
   tab.press("a")
   wait(600ms)
   tab.click("Show me the mule kick")
-  expect next_taps() == List.filled(10, Tap.thump)
+  expect next_taps(a_while) == List.filled(10, Tap.thump)
   expect tab.value("Tempo") == "100" and tab.is_visible("100 bpm")
 
   if each(true, false) { tab.click("Stop") } else { wait(23s) }
-  expect tab.texts(css("#prompt p")) == ["Your turn: point at the ring, and drum F at 220 bpm."]
+  expect hint(tab) == "Your turn: point at the ring, and drum F at 220 bpm."
   wait(600ms)
   tab.click("Keep the beat")
-  expect next_taps() == List.filled(5, Tap.tick)
+  expect next_taps(a_while) == List.filled(5, Tap.tick)
 }
 
 test "a tap or a move of the slider that ends a demonstration sets just its own half of the beat" {
@@ -119,7 +114,8 @@ test "a tap or a move of the slider that ends a demonstration sets just its own 
   if is_tapped { tab.press("s") } else { tab.type("Tempo", "200") }
   wait(600ms)
   tab.click("Keep the beat")
-  expect next_taps() == if is_tapped { List.filled(5, Tap.pat) } else { List.filled(9, Tap.rap) }
+  expect next_taps(a_while)
+    == if is_tapped { List.filled(5, Tap.pat) } else { List.filled(9, Tap.rap) }
 }
 
 test "a dance goes on while the mouse passes over the stage" {
@@ -193,5 +189,5 @@ test "a demonstration's own hint comes before the one to lower him" {
   tab.press("a")
   expect becomes_true(2s, () => tab.is_visible("Lower him to reach the plank."))
   tab.click("Show me the toe shuffle")
-  expect tab.texts(css("#prompt p")) == ["Tap to take over."]
+  expect hint(tab) == "Tap to take over."
 }

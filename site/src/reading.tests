@@ -1,6 +1,44 @@
-// Helpers that read the drawing back, as numbers.
+// Helpers that read the page back: its words, and then its drawing, as numbers.
 import test_tabs { BrowserTab, css }
 import ./rules/geometry { Point, point }
+
+// This is empty if there's no such element.
+fn words(tab: BrowserTab, selector: Str) -> Text { tab.texts(css(selector)).join("") }
+
+pub fn welcome(tab: BrowserTab) -> Text { words(tab, ".welcome") }
+
+pub fn hint(tab: BrowserTab) -> Text { words(tab, "#prompt p") }
+
+// The hint during a replay of the first dance.
+pub const playing = "Playing Dance 1. Tap to take over."
+
+pub fn stance(tab: BrowserTab) -> Text { words(tab, "#stance") }
+
+// What the stage says of a recording.
+pub fn sign(tab: BrowserTab) -> Text { words(tab, "#recording") }
+
+pub fn count_number(tab: BrowserTab) -> Text { words(tab, "#count") }
+
+pub fn listed(tab: BrowserTab) -> List<Text> { tab.texts(css("#dances h3")) }
+
+pub fn durations(tab: BrowserTab) -> List<Text> {
+  tab.texts(css("#dances li p")).map(line => "{line.cut(' ').0}")
+}
+
+// Each step's title, with its count.
+pub fn book(tab: BrowserTab) -> List<Text> { tab.texts(css("aside h4")) }
+
+// The steps on the tape that take in none of its first `marks` marks.
+pub fn steps_begun_after(tab: BrowserTab, marks: Int) -> List<Text> {
+  var steps = List<Text>(), passed = 0
+  for place in 1..=tab.count(css("#tape li")) {
+    entry = "#tape li:nth-child({place})"
+    if passed >= marks { steps += tab.texts(css("{entry} small")) }
+    passed += tab.count(css("{entry} .mark"))
+  }
+
+  steps
+}
 
 // The numbers in an attribute such as "translate(3 4) rotate(5)".
 pub fn numbers(tab: BrowserTab, selector: Str, attribute: Str) -> List<F64> {

@@ -1,7 +1,7 @@
 import test_tabs { BrowserTab, css, wait }
-import ./dances { listed, sign }
 import ./driving { open_slowly, open_with_dances, record, record_a_tap }
 import ./listening { FakeSpeaker, footfalls_heard, taps_heard }
+import ./reading { hint, listed, sign }
 import ./speaker { Speaker }
 
 with test_tabs, Speaker = FakeSpeaker {}
@@ -57,11 +57,11 @@ test "a loop goes on under its new name, and after it has been deleted" {
   tab.click("Loop Dance 1")
   rename_in(tab, "Dance 1", "Jig")
   wait(50ms)
-  expect tab.texts(css("#prompt p")) == ["Playing Jig. Tap to take over."]
+  expect hint(tab) == "Playing Jig. Tap to take over."
   delete_in(tab, "Jig")
   wait(1200ms)
   expect listed(tab) == [] and taps_heard().size == 4 and tab.is_visible("Stop")
-  expect tab.texts(css("#prompt p")) == ["Playing Jig. Tap to take over."]
+  expect hint(tab) == "Playing Jig. Tap to take over."
 }
 
 test "an old step book keeps its counts, and clearing it leaves the dances" {

@@ -1,5 +1,5 @@
 import test_tabs { BrowserTab, css, open_tab, wait }
-import ./reading { drawn_at, expect_whole, numbers, plank_tip_y }
+import ./reading { drawn_at, expect_whole, numbers, plank_tip_y, stance }
 import ./listening { FakeSpeaker, footfalls_heard }
 import ./speaker { Speaker }
 
@@ -15,8 +15,6 @@ test "left alone, he's drawn whole, standing on a level plank" {
 }
 
 fn hips_y(tab: BrowserTab) -> F64 { drawn_at(tab, ".body", 0.0, 0.0).y }
-
-fn stance(tab: BrowserTab) -> Text { tab.texts(css("#stance"))[0] }
 
 test "the pointer raises, lowers and leans him" {
   tab = open_tab("/")
