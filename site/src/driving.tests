@@ -13,6 +13,9 @@ pub fn open_slowly(size: (Int, Int)? = none, has_touch: Bool = false) -> Browser
   tab
 }
 
+// A dance of four seconds, with a beat of 400 ms.
+pub const jig = [("f", 400ms), ("a", 400ms), ("s", 600ms), ("d", 2600ms)]
+
 // Records a dance of these keys, each with the pause that follows it.
 pub fn record(tab: BrowserTab, taps: [(Str, Duration)]) {
   tab.press("r")

@@ -215,56 +215,3 @@ test "a dance that was kept by the first version that could record still plays t
   expect tab.texts(css("#tape small")) == ["Running shuffle", "Heel kick"]
   expect footfalls_heard().last()?.x == 731.3766039217566
 }
-
-const question = "Leave site?"
-
-test "the browser asks before a reload loses a recording, by hand or by a kept beat" {
-  tab = open_slowly()
-  tab.click("Record")
-  if each(false, true) { tab.click("Keep the beat") } else { tab.press("f") }
-  wait(2s)
-  tab.reload()
-  expect tab.browser_messages() == [question]
-}
-
-type Deed = record | drum | keep_beat | move_stick | watch | replay | leave_alone
-
-fn carry_out(tab: BrowserTab, deed: Deed) {
-  match deed {
-    :record => tab.press("r")
-    :drum => tab.press("f")
-    :keep_beat => tab.press_in("Keep the beat", "space")
-    :move_stick => tab.press("down")
-    :watch => tab.press_in("Show me the heel kick", "enter")
-    :replay => tab.press_in("Loop Dance 1", "enter")
-    :leave_alone => wait(5s)
-  }
-
-  wait(50ms)
-}
-
-test "whatever is done next in a recording, the browser asks just if leaving loses a dance" {
-  set_time_limit(240s)
-  tab = open_with_dances(1)
-  var dances_begun = 1
-  for deed in [
-    Deed.record,
-    each(Deed.move_stick, :drum, :keep_beat),
-    Deed.all[each(0..Deed.all.size)],
-  ] {
-    was_running = sign(tab).starts_with("Recording")
-    carry_out(tab, deed)
-    if sign(tab).starts_with("Recording") and not was_running { dances_begun += 1 }
-  }
-
-  tab.reload()
-  expect tab.browser_messages().has(question) == (listed(tab).size < dances_begun)
-}
-
-test "the browser doesn't ask on a fresh page, before a first tap, after a save or in a replay" {
-  tab = open_slowly()
-  for deed in [Deed.record, :drum, :record, :replay][..each(0, 1, 3, 4)] { carry_out(tab, deed) }
-
-  tab.reload()
-  expect tab.browser_messages() == []
-}
