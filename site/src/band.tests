@@ -55,3 +55,29 @@ test "twenty taps, 250 and 300 ms apart in turn, bring twenty beats of the tune"
     wait(if tap % 2 == 0 { 250ms } else { 300ms })
   }
 }
+
+test "the tune holds its place while it, or all the sound, is turned off" {
+  tab = open_slowly()
+  switch = each("Tune", "Sound")
+  for tap in 1..=5 {
+    if tap is 3 | 5 { tab.click(switch) }
+    tab.press("d")
+    wait(500ms)
+  }
+
+  // That's G, then G A B, and then A.
+  expect melody_heard() == [67, 67, 69, 71, 69]
+}
+
+test "a demonstration starts the tune from the top" {
+  tab = open_slowly()
+  for _ in 0..3 {
+    tab.press("d")
+    wait(500ms)
+  }
+
+  before = melody_heard().size
+  tab.click("Watch a dance")
+  wait(700ms)
+  expect melody_heard()[before..] == [67, 67, 69, 71]
+}

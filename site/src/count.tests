@@ -2,7 +2,7 @@
 import test_tabs { BrowserTab, wait }
 import ./driving { jig, open_slowly, record, record_a_tap }
 import ./listening { FakeSpeaker, Log, knocks_heard, melody_heard, taps_heard }
-import ./reading { book, count_number, durations, hint, playing, sign }
+import ./reading { book, count_number, durations, hint, playing, sign, stance }
 import ./rules/contact { Tap }
 import ./speaker { Speaker }
 
@@ -114,6 +114,15 @@ test "a count that's cut short lowers him to the dance's stance, and the next ta
   expect tab.is_visible("Knees bent, leaning back") and hint(tab) == ""
   tab.press("s")
   expect melody_heard() == [67, 67]
+}
+
+test "an arrow key that cuts a count short moves him from the dance's stance" {
+  tab = with_count([("f", 1s)])
+  tab.click("Play Dance 1")
+  wait(600ms)
+  expect stance(tab) == "Lifted high, upright"
+  tab.press("up")
+  expect stance(tab) == "Flat-footed, upright"
 }
 
 test "Play during a count starts a new one from 1" {

@@ -1,4 +1,5 @@
 import test_tabs { becomes_true, css, open_tab, wait }
+import ./driving { open_slowly, record_a_tap }
 import ./listening { FakeSpeaker, footfalls_heard, next_taps, taps_heard }
 import ./reading { hint, numbers }
 import ./rules/contact { Tap }
@@ -33,6 +34,20 @@ test "a lesson shows its step, and the book counts it only when the player follo
   }
 
   expect tab.is_visible(css(".step-heel_kick.found")) and tab.count(css("#target")) == 0
+}
+
+test "the ring and its hint outlast a recording, but not the whole dance or a replay" {
+  tab = open_slowly()
+  your_turn = "Your turn: point at the ring, and drum F at 220 bpm."
+  tab.click("Show me the mule kick")
+  wait(1s)
+  tab.click("Stop")
+  expect tab.count(css("#target")) == 1 and hint(tab) == your_turn
+  record_a_tap(tab, key: "a")
+  expect tab.count(css("#target")) == 1 and hint(tab) == your_turn
+  tab.click(each("Watch a dance", "Loop Dance 1"))
+  tab.click("Stop")
+  expect tab.count(css("#target")) == 0 and hint(tab) == ""
 }
 
 test "the arrow keys show how far from the ring they've taken him" {

@@ -1,8 +1,8 @@
 // Recording a dance, and leaving the page meanwhile.
-import test_tabs { BrowserTab, css, wait }
+import test_tabs { BrowserTab, becomes_true, css, wait }
 import ./driving { open_slowly, open_with_dances, record_a_tap }
 import ./listening { FakeSpeaker, melody_heard, taps_heard }
-import ./reading { durations, listed, sign }
+import ./reading { book, durations, listed, sign, steps_begun_after }
 import ./speaker { Speaker }
 
 with test_tabs, Speaker = FakeSpeaker {}
@@ -86,6 +86,42 @@ test "Record ends a demonstration, and a demonstration ends a recording" {
   tab.click("Show me the mule kick")
   wait(1s)
   expect sign(tab) == "Kept as Dance 1" and durations(tab) == ["0:01"]
+}
+
+test "a demonstration or a replay calls off a recording that's waiting for a tap" {
+  set_time_limit(120s)
+  tab = open_with_dances(1)
+  tab.press("r")
+  expect sign(tab) == "Waiting for a tap"
+  tab.click(each("Watch a dance", "Loop Dance 1"))
+  expect sign(tab) == "" and tab.texts(css(".record")) == ["Record"]
+  wait(1s)
+  tab.press("f")
+  wait(6s)
+  expect listed(tab) == ["Dance 1"]
+}
+
+test "after a replay, neither Record nor the stick starts the player's turn, but a kept beat does" {
+  set_time_limit(120s)
+  tab = open_slowly()
+  wait(5s)
+  record_a_tap(tab)
+  wait(5s)
+  tab.click("Loop Dance 1")
+  wait(1s)
+  tab.press("r")
+  (counts, marks) = (book(tab), tab.count(css("#tape .mark")))
+  for _ in 0..3 {
+    for (key, pause) in [("up", 400ms), ("down", 800ms)] {
+      for _ in 0..10 { tab.press(key) }
+      wait(pause)
+    }
+  }
+
+  expect steps_begun_after(tab, marks) != []
+  expect book(tab) == counts and sign(tab) == "Waiting for a tap"
+  tab.click("Keep the beat")
+  expect becomes_true(3s, () => book(tab) != counts) and sign(tab).starts_with("Recording 0:0")
 }
 
 test "the tune starts from the top at a recording's first tap, by hand or by a kept beat" {

@@ -1,7 +1,7 @@
 // Playing a dance again, once or in a loop.
 import test_tabs { BrowserTab, css, wait }
-import ./driving { jig, open_slowly, record, record_a_tap }
-import ./listening { FakeSpeaker, Log, knocks_heard, melody_heard, taps_heard }
+import ./driving { jig, open_slowly, open_with_dances, record, record_a_tap }
+import ./listening { FakeSpeaker, Log, knocks_heard, melody_heard, next_taps, taps_heard }
 import ./reading { book, hint, listed, playing, sign, stance, steps_begun_after }
 import ./rules/contact { Tap }
 import ./speaker { Speaker }
@@ -215,4 +215,33 @@ test "Play keeps the recording that it interrupts, and a replay waits while its 
   wait(10s)
   expect listed(tab) == ["Dance 2", "Dance 1"] and sign(tab) == ""
   expect taps_heard()[6..] == [:tick, :thump] and hint(tab) == playing
+}
+
+test "a replay forgets the taps that missed him before it, and then tells of its own" {
+  tab = open_slowly()
+  for _ in 0..7 { tab.press("up") }
+  wait(3s)
+  record(tab, [("a", 0s)])
+  wait(2s)
+  expect hint(tab) == "Lower him to reach the plank."
+  tab.click("Play Dance 1")
+  wait(500ms)
+  expect hint(tab) == ""
+  wait(600ms)
+  expect hint(tab) == "Lower him to reach the plank."
+}
+
+test "a loop takes the place of a demonstration or another loop, and only its row is marked" {
+  tab = open_with_dances(1)
+  record_a_tap(tab, key: "s")
+  marked = css(".showing :is(h3, h4)")
+  tab.click("Show me the toe shuffle")
+  expect tab.texts(marked) == ["Toe shuffle"]
+  for (name, finger) in [("Dance 1", Tap.thump), ("Dance 2", :pat)] {
+    tab.click("Loop {name}")
+    expect next_taps(1200ms) == [finger, finger, finger] and tab.texts(marked) == [name]
+  }
+
+  tab.click("Stop")
+  expect tab.texts(marked) == []
 }
