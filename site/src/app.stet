@@ -26,9 +26,9 @@ claim never uses Speaker.knock except [speaker.sound]
 
 // The show and the speaker are reached only through the functions whose claims join the two.
 claim never uses speaker.sound except [band.play]
-claim never uses band.play except [performance.tap_aloud, performance.advance_aloud]
-claim never uses Dance.tap except [performance.tap_aloud, performance.advance_aloud]
-claim never uses Dance.tick except [performance.advance_aloud]
+claim never uses band.play except [band.accompany]
+claim never uses Dance.tap except [band.accompany]
+claim never uses Dance.tick except [band.accompany]
 
 // He jumps only when a replay begins, and when its dance comes in after a count.
 claim never uses Dance.jump_to except [performance.play_again, Replay.count_in]
@@ -70,7 +70,7 @@ view Page() {
         <notation.Discoveries steps={performance.new_steps}/>
         <notation.Caption runs={performance.runs} now={performance.show.dance.time}/>
         <Prompt/>
-        <p id="stance">{performance.stance}</p>
+        <p id="stance">{performance.hold.description()}</p>
       </div>
       <notation.Tape transcript={performance.transcript}/>
       <div class="controls">

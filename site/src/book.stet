@@ -36,9 +36,9 @@ view Row(step: Step) {
   count = Int(progress.tally.count(step))
 
   Lesson { hold, pulse } = lesson_for(step)
-  is_showing = performance.showing == :one_step(step)
+  is_demonstrated = performance.demonstrated == :one_step(step)
 
-  <li class.showing={is_showing} class="step-{step.name}" class.found={count > 0}>
+  <li class.showing={is_demonstrated} class="step-{step.name}" class.found={count > 0}>
     <h4>
       {step.title}
       if count > 0 { <small>"×{count.with_commas()}"</small> }
@@ -47,10 +47,10 @@ view Row(step: Step) {
     <button
       class="icon"
       aria-label="Show me the {step.title.lower_ascii()}"
-      aria-pressed={is_showing}
-      on.click={if is_showing { performance.stop_showing() } else { show_me(step, event) }}
+      aria-pressed={is_demonstrated}
+      on.click={if is_demonstrated { performance.stop_playback() } else { show_me(step, event) }}
     >
-      <Icon name={if is_showing { icons.square } else { icons.play }}/>
+      <Icon name={if is_demonstrated { icons.square } else { icons.play }}/>
     </button>
     <p>"{hold.description()} · {pulse.finger.label} at {pulse.tempo} bpm"</p>
   </li>

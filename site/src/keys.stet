@@ -64,5 +64,5 @@ pub fn press(event: KeyEvent) {
 // This can set him down on the plank before anyone has tapped it, and that has to be heard too.
 fn move_stick(up: Int, forward: Int) {
   Speaker.wake()
-  performance.set_hold(performance.hold.nudged(up, forward))
+  performance.nudge_hold(up, forward)
 }

@@ -9,12 +9,11 @@ import ./repertoire
 import ./rules/caller { Call }
 import ./rules/captions { Captions }
 import ./rules/contact { Tap }
-import ./rules/dance { Dance }
 import ./rules/hold { Hold }
 import ./rules/lessons { Demonstration, Number }
-import ./rules/recorder { Recorder }
+import ./rules/performer { Cue, Performer }
 import ./rules/replay { Replay }
-import ./rules/show { Events, Pulse, Show, Tempo }
+import ./rules/show { Events, Show, Tempo }
 import ./rules/steps { Step }
 import ./rules/transcript { Transcript }
 import ./speaker { Speaker }
@@ -26,7 +25,8 @@ const longest_frame = 50
 const memory = 2000
 
 pub var show = Show()
-pub var hold = Hold {}
+pub var performer = Performer {}
+pub live hold = @performer.hold
 pub var recent = Events {}
 pub var transcript = Transcript()
 pub var keeps_beat = false
@@ -35,27 +35,16 @@ var captions = Captions()
 pub live runs = @captions.runs_at(@show.dance.time)
 pub live new_steps = @captions.new_steps_at(@show.dance.time)
 
-var demonstration: Demonstration? = none
-pub live showing = @demonstration?.number
+pub live has_playback = @performer.playback is not :off
+pub live demonstrated = @performer.playback.demonstrated()
+pub live replayed_id = @performer.playback.replayed_id()
+pub live count_number = @performer.playback.count()?.number()
+pub live is_recording = @performer.recorder is not :off
 
-// The dance that's being played again. It has its own copy of its latest name, since it plays on if
-// it's deleted.
-data Encore { id: Text, name: Text, replay: Replay }
-var encore: Encore? = none
-pub live replayed_id = @encore?.id
-pub live replayed_name = @encore?.name
-pub live count_number = @encore?.replay.count?.number()
+// Starting a playback ends a kept beat and a recording, and either of those ends a playback.
+tested claim if @has_playback { not @keeps_beat and not @is_recording }
 
-// During a count, `hold` is already the dance's, so that's where he's lowered to if it's cut short.
-pub live stance = (if @count_number is none { @hold } else { @show.dance.held }).description()
-
-// Whether the page has the stick, for a demonstration or a replay.
-pub live is_showing = @demonstration is not none or @encore is not none
-live is_drumming = @keeps_beat or @is_showing
-
-pub var recorder = Recorder.off
-pub live is_recording = @recorder is not :off
-
+live is_drumming = @keeps_beat or @has_playback
 pub live has_begun = @show.last_tap is not none
 
 // The step that was last demonstrated, until the player has danced it too.
@@ -68,7 +57,7 @@ var turn_start: Int? = 0
 pub fn tap(finger: Tap) {
   take_over()
   beat.set_finger(finger)
-  take_in(tap_aloud(edit @show, edit @recorder, finger))
+  perform(:tap(finger))
 }
 
 pub fn set_keeps_beat(is_on: Bool) {
@@ -77,48 +66,47 @@ pub fn set_keeps_beat(is_on: Bool) {
 }
 
 pub fn set_tempo(tempo: Tempo) {
-  stop_showing()
+  stop_playback()
   beat.set_tempo(tempo)
 }
 
 pub fn set_hold(wanted: Hold) {
-  stop_showing()
-  @hold = wanted
+  stop_playback()
+  @performer.hold = wanted
+}
+
+// The playback ends first, since that can move the stick.
+pub fn nudge_hold(up: Int, forward: Int) {
+  stop_playback()
+  @performer.hold = @performer.hold.nudged(up, forward)
 }
 
 pub fn demonstrate(number: Number) {
-  start_showing()
-  @demonstration = Demonstration { number, start: @show.dance.time }
+  prepare_playback()
+  @performer.playback = :demonstration(Demonstration { number, start: @show.dance.time })
   if number is :one_step(step) { @practicing = step }
 }
 
 pub fn play_again(id: Str, is_loop: Bool, is_counted_in: Bool) {
   kept = repertoire.find(id) else return
-  start_showing()
+  prepare_playback()
   if is_counted_in { Speaker.hush() }
-  @encore = Encore {
-    id,
-    name: kept.name,
-    replay: Replay.start(kept.recording, edit @show, is_loop, is_counted_in: is_counted_in),
-  }
-
-  @hold = kept.recording.opening.dance.hold()
+  replay = Replay.start(kept.recording, edit @show, is_loop, is_counted_in: is_counted_in)
+  @performer.playback = :replay(id, replay)
+  @performer.hold = @show.dance.held
 }
 
-fn start_showing() {
+fn prepare_playback() {
   Speaker.wake()
   stop_recording()
-  stop_showing()
+  stop_playback()
   band.from_the_top()
   @practicing = none
   @keeps_beat = false
   @turn_start = none
 }
 
-pub fn stop_showing() {
-  @demonstration = none
-  @encore = none
-}
+pub fn stop_playback() { @performer.stop_playback() }
 
 pub fn toggle_recording() {
   if @is_recording { return stop_recording() }
@@ -126,18 +114,18 @@ pub fn toggle_recording() {
   // For a moment after the page opens, it doesn't know whether there's room.
   if repertoire.is_loading { return }
   if repertoire.is_full { return toasts.show(repertoire.no_room) }
-  stop_showing()
+  stop_playback()
   repertoire.end_announcement()
-  @recorder = :waiting
+  @performer.recorder = :waiting
 }
 
 fn stop_recording() {
-  if @recorder.stop() is some(recording) { repertoire.keep(recording) }
+  if @performer.recorder.stop() is some(recording) { repertoire.keep(recording) }
 }
 
 // Once a recording has ended, the repertoire has the browser ask until it's saved.
 task guard_recording {
-  run while @recorder is :running(_)
+  run while @performer.recorder is :running(_)
 
   window.on_beforeunload(event => event.prevent_default())
   await until false
@@ -145,7 +133,7 @@ task guard_recording {
 
 fn take_over() {
   Speaker.wake()
-  stop_showing()
+  stop_playback()
   if @turn_start is none { @turn_start = @show.dance.time }
 }
 
@@ -163,7 +151,7 @@ task animate {
 task finish_unseen {
   run while not this_tab.visible
     and not @is_drumming
-    and (@recorder is :running(_) or not @show.dance.is_at_rest(@hold))
+    and (@performer.recorder is :running(_) or not @show.dance.is_at_rest(@hold))
 
   loop {
     await sleep(Duration.from_ms(longest_frame))
@@ -172,62 +160,12 @@ task finish_unseen {
 }
 
 fn advance(milliseconds: Int) {
-  var steady = if @keeps_beat { some(beat.pulse) } else { none }
-  if @demonstration?.lesson_at(@show.dance.time) is some(lesson) {
-    @hold = lesson.hold
-    steady = lesson.pulse
-  } else {
-    @demonstration = none
-  }
-
-  take_in(advance_aloud(edit @show, edit @recorder, edit @encore, @hold, milliseconds, steady))
-  if @recorder is :ended(_) { stop_recording() }
-  if edit @encore is some(playing) {
-    if repertoire.name_of(playing.id) is some(name) { playing.name = name }
-    if playing.replay.count is none { @hold = @show.dance.held }
-    if playing.replay.is_over() { stop_showing() }
-  }
+  kept_beat = if @keeps_beat { some(beat.pulse) } else { none }
+  perform(:frame(milliseconds, kept_beat))
+  if @performer.recorder is :ended(_) { stop_recording() }
 }
 
-// The speaker got just the knocks that were made between these two moments of the dance.
-spec fn is_all_heard(earlier: Dance, later: Dance) -> Bool {
-  earlier.history.size <= later.history.size
-    and band.has_played(later.history[earlier.history.size..], earlier.time)
-}
-
-// app.stet claims that this and `advance_aloud` are the only ways to make a knock or to play one.
-fn tap_aloud(edit act: Show, edit deck: Recorder, finger: Tap) -> Events {
-  claim if old band.has_sound { is_all_heard(old act.dance, act.dance) }
-
-  if deck is :waiting { band.from_the_top() }
-  events = deck.tap(edit act, finger)
-  band.play(events.knocks, act.dance.time)
-  events
-}
-
-fn advance_aloud(
-  edit act: Show,
-  edit deck: Recorder,
-  edit again: Encore?,
-  held: Hold,
-  milliseconds: Int,
-  steady: Pulse?,
-) -> Events {
-  claim if old band.has_sound { is_all_heard(old act.dance, act.dance) }
-
-  start = act.dance.time
-  count_left = again?.replay.count_left() else 0
-  was_waiting = deck is :waiting
-  events = if edit again is some(playing) {
-    playing.replay.advance(edit act, milliseconds)
-  } else {
-    deck.advance(edit act, held, milliseconds, pulse: steady)
-  }
-
-  if was_waiting and deck is not :waiting { band.from_the_top() }
-  band.play(events.knocks, start, tune_after: count_left)
-  events
-}
+fn perform(cue: Cue) { take_in(band.accompany(edit @performer, edit @show, cue)) }
 
 fn take_in(events: Events) {
   for call in events.calls { acknowledge(call) }
@@ -238,7 +176,6 @@ fn take_in(events: Events) {
 
 fn acknowledge(call: Call) {
   @captions.hear(call)
-  if edit @demonstration is some(demonstration) { demonstration.notice(call.step) }
   since = @turn_start else return
   if call.start() < since { return }
   if progress.credit(call) { @captions.discover(call.step, @show.dance.time) }

@@ -1,9 +1,22 @@
 // The words on the stage that say what to do next.
 import icons { Icon }
+import tab as this_tab
 import ./keys
 import ./performance
 import ./repertoire
 import ./rules/lessons { lesson_for }
+
+live replayed_name = if performance.replayed_id is some(id) { repertoire.name_of(id) } else { none }
+
+// A dance that's deleted plays on, under the name that it was last shown with.
+var last_name = ""
+
+task remember_name {
+  run while this_tab.visible
+  restart on @replayed_name
+
+  if @replayed_name is some(name) { @last_name = name }
+}
 
 pub view Prompt() {
   if not performance.has_begun and performance.runs.is_empty() {
@@ -13,26 +26,32 @@ pub view Prompt() {
     </div>
   }
   <div id="prompt">
-    is_showing = performance.is_showing
+    has_playback = performance.has_playback
     <button
       class="small"
       class.primary={not performance.has_begun}
       on.click={
-        if is_showing { performance.stop_showing() } else { performance.demonstrate(:whole_dance) }
+        if has_playback {
+          performance.stop_playback()
+        } else {
+          performance.demonstrate(:whole_dance)
+        }
       }
     >
-      <Icon name={if is_showing { icons.square } else { icons.play }}/>
-      if is_showing { "Stop" } else { "Watch a dance" }
+      <Icon name={if has_playback { icons.square } else { icons.play }}/>
+      if has_playback { "Stop" } else { "Watch a dance" }
     </button>
     <p role="status">
-      if performance.replayed_name is some(name) { "Playing " <bdi>"{name}."</bdi> " " }
+      if performance.replayed_id is not none {
+        "Playing " <bdi>"{@replayed_name else @last_name}."</bdi> " "
+      }
       {advice()}
     </p>
   </div>
 }
 
 fn advice() -> Text {
-  if performance.is_showing { return "Tap to take over." }
+  if performance.has_playback { return "Tap to take over." }
   if performance.hold.is_out_of_reach() or performance.show.has_missed_a_tap() {
     return "Lower him to reach the plank."
   }
@@ -44,7 +63,7 @@ fn advice() -> Text {
 
 pub view RecordingSign() {
   <p id="recording" role="status">
-    match performance.recorder {
+    match performance.performer.recorder {
       :waiting => <span>"Waiting for a tap"</span>
       :running(made) => <span class="running">
         "Recording " <b role="timer" aria-live="off">{made.duration()}</b>

@@ -22,7 +22,7 @@ pub view Stage() {
     role="img"
     aria-label="A wooden doll on a plank"
     // A mouse that only passes over the stage doesn't interrupt a demonstration or a replay.
-    on.pointermove={if not performance.is_showing { follow(event) }}
+    on.pointermove={if not performance.has_playback { follow(event) }}
     on.pointerdown={
       if presses.is_second(event) { return }
       follow(event)
@@ -30,7 +30,7 @@ pub view Stage() {
     }
     // A mouse that wanders off mustn't leave him out of the plank's reach.
     on.pointerleave={
-      if not event.touch and not performance.is_showing { performance.set_hold(Hold {}) }
+      if not event.touch and not performance.has_playback { performance.set_hold(Hold {}) }
     }
   >
     <scenery.Room/>
@@ -41,7 +41,7 @@ pub view Stage() {
     <hands.Drumming plank={dance.plank} knocks={performance.recent.knocks} now={dance.time}/>
     <hands.Holding doll={dance.doll}/>
     <Figure doll={dance.doll}/>
-    if not performance.is_showing and performance.practicing is some(step) {
+    if not performance.has_playback and performance.practicing is some(step) {
       <Target spot={lesson_for(step).hold.pointer()} aim={performance.hold.pointer()}/>
     }
     for knock in performance.recent.knocks.filter(knock => knock.source is :foot(_))

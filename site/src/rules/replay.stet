@@ -1,6 +1,7 @@
 // Plays a recording again. A replay only drums and holds the stick, as the player did, so the doll
 // still has to dance it for himself.
 import ./count { Count, taps_in }
+import ./hold { Hold }
 import ./recording { Recording }
 import ./show { Events, Show }
 
@@ -37,6 +38,12 @@ pub fn Replay.start(
 
 // How many milliseconds there are until the dance comes in.
 pub fn Replay.count_left(self) -> Int { @count?.left() else 0 }
+
+// Where the stick goes, from `held`, if the replay is stopped now. A count that's cut short lowers
+// him to where the dance would have begun.
+pub fn Replay.parting_hold(self, held: Hold) -> Hold {
+  if @count is none { held } else { @recording.opening.dance.hold() }
+}
 
 // A tap can come at the very end, so that moment has to be played too.
 pub fn Replay.is_over(self) -> Bool { @round is none and @moment > @recording.length }

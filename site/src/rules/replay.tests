@@ -1,5 +1,4 @@
 import ./contact { Tap }
-import ./hold { Hold }
 import ./plank
 import ./recorder { Recorder, recorded }
 import ./show { Pulse, account, played }
