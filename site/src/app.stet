@@ -4,6 +4,7 @@ import widgets/tooltips
 import ./band
 import ./beat
 import ./book { Book }
+import ./commentary
 import ./controls
 import ./dances { Dances }
 import ./keys
@@ -45,6 +46,8 @@ claim before progress.clear() { dialog.confirm returned true }
 claim before repertoire.delete(_) { dialog.confirm returned true }
 
 view Page() {
+  now = performance.show.dance.time
+
   <main
     class="dark"
     on.keydown={keys.press(event)}
@@ -67,12 +70,12 @@ view Page() {
         <Stage/>
         <prompt.RecordingSign/>
         <prompt.CountNumber/>
-        <notation.Discoveries steps={performance.new_steps}/>
-        <notation.Caption runs={performance.runs} now={performance.show.dance.time}/>
+        <notation.Discoveries steps={commentary.captions.new_steps_at(now)}/>
+        <notation.Caption runs={commentary.captions.runs_at(now)} now={now}/>
         <Prompt/>
         <p id="stance">{performance.hold.description()}</p>
       </div>
-      <notation.Tape transcript={performance.transcript}/>
+      <notation.Tape transcript={commentary.transcript}/>
       <div class="controls">
         <controls.Pads/>
         <controls.Options/>

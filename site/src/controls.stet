@@ -2,6 +2,7 @@
 import icons { Icon }
 import ./band
 import ./beat
+import ./commentary
 import ./keys
 import ./performance
 import ./presses
@@ -33,7 +34,7 @@ pub view Pads() {
 
 fn is_lit(finger: Tap) -> Bool {
   since = performance.show.dance.time - lit_milliseconds
-  performance.recent.knocks.any(knock => knock.source == :hand(finger) and knock.time > since)
+  commentary.recent.knocks.any(knock => knock.source == :hand(finger) and knock.time > since)
 }
 
 pub view Options() {

@@ -1,40 +1,28 @@
-// The state of the performance, and the loop that moves it on.
+// The show and whoever is playing it, what the player can do to those, and the frame loop.
 import browser
 import tab as this_tab
 import widgets/toasts
 import ./band
 import ./beat
-import ./progress
+import ./commentary
 import ./repertoire
-import ./rules/caller { Call }
-import ./rules/captions { Captions }
 import ./rules/contact { Tap }
 import ./rules/hold { Hold }
 import ./rules/lessons { Demonstration, Number }
 import ./rules/performer { Cue, Performer }
 import ./rules/replay { Replay }
-import ./rules/show { Events, Show, Tempo }
-import ./rules/steps { Step }
-import ./rules/transcript { Transcript }
+import ./rules/show { Show, Tempo }
 import ./speaker { Speaker }
+import ./turn
 
 // A hidden tab gets no frames, so a long gap between two counts as only this many milliseconds.
 const longest_frame = 50
 
-// How many milliseconds an event stays recent.
-const memory = 2000
-
 pub var show = Show()
 pub var performer = Performer {}
-pub live hold = @performer.hold
-pub var recent = Events {}
-pub var transcript = Transcript()
 pub var keeps_beat = false
 
-var captions = Captions()
-pub live runs = @captions.runs_at(@show.dance.time)
-pub live new_steps = @captions.new_steps_at(@show.dance.time)
-
+pub live hold = @performer.hold
 pub live has_playback = @performer.playback is not :off
 pub live demonstrated = @performer.playback.demonstrated()
 pub live replayed_id = @performer.playback.replayed_id()
@@ -47,13 +35,6 @@ tested claim if @has_playback { not @keeps_beat and not @is_recording }
 live is_drumming = @keeps_beat or @has_playback
 pub live has_begun = @show.last_tap is not none
 
-// The step that was last demonstrated, until the player has danced it too.
-pub var practicing: Step? = none
-
-// When the player's turn began. Only the steps that he has begun since then go in the book. It's
-// none from the start of a demonstration or a replay until they take over.
-var turn_start: Int? = 0
-
 pub fn tap(finger: Tap) {
   take_over()
   beat.set_finger(finger)
@@ -63,6 +44,12 @@ pub fn tap(finger: Tap) {
 pub fn set_keeps_beat(is_on: Bool) {
   take_over()
   @keeps_beat = is_on
+}
+
+fn take_over() {
+  Speaker.wake()
+  stop_playback()
+  turn.begin(@show.dance.time)
 }
 
 pub fn set_tempo(tempo: Tempo) {
@@ -84,7 +71,7 @@ pub fn nudge_hold(up: Int, forward: Int) {
 pub fn demonstrate(number: Number) {
   prepare_playback()
   @performer.playback = :demonstration(Demonstration { number, start: @show.dance.time })
-  if number is :one_step(step) { @practicing = step }
+  if number is :one_step(step) { turn.practice(step) }
 }
 
 pub fn play_again(id: Str, is_loop: Bool, is_counted_in: Bool) {
@@ -101,9 +88,8 @@ fn prepare_playback() {
   stop_recording()
   stop_playback()
   band.from_the_top()
-  @practicing = none
   @keeps_beat = false
-  @turn_start = none
+  turn.end()
 }
 
 pub fn stop_playback() { @performer.stop_playback() }
@@ -129,12 +115,6 @@ task guard_recording {
 
   window.on_beforeunload(event => event.prevent_default())
   await until false
-}
-
-fn take_over() {
-  Speaker.wake()
-  stop_playback()
-  if @turn_start is none { @turn_start = @show.dance.time }
 }
 
 task animate {
@@ -165,19 +145,7 @@ fn advance(milliseconds: Int) {
   if @performer.recorder is :ended(_) { stop_recording() }
 }
 
-fn perform(cue: Cue) { take_in(band.accompany(edit @performer, edit @show, cue)) }
-
-fn take_in(events: Events) {
-  for call in events.calls { acknowledge(call) }
-  @transcript.record(events)
-  @recent.add(events)
-  @recent.forget_before(@show.dance.time - memory)
-}
-
-fn acknowledge(call: Call) {
-  @captions.hear(call)
-  since = @turn_start else return
-  if call.start() < since { return }
-  if progress.credit(call) { @captions.discover(call.step, @show.dance.time) }
-  if @practicing == call.step { @practicing = none }
+fn perform(cue: Cue) {
+  events = band.accompany(edit @performer, edit @show, cue)
+  commentary.take_in(events, @show.dance.time)
 }

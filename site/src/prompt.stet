@@ -1,10 +1,12 @@
 // The words on the stage that say what to do next.
 import icons { Icon }
 import tab as this_tab
+import ./commentary
 import ./keys
 import ./performance
 import ./repertoire
 import ./rules/lessons { lesson_for }
+import ./turn
 
 live replayed_name = if performance.replayed_id is some(id) { repertoire.name_of(id) } else { none }
 
@@ -19,7 +21,8 @@ task remember_name {
 }
 
 pub view Prompt() {
-  if not performance.has_begun and performance.runs.is_empty() {
+  if not performance.has_begun
+      and commentary.captions.runs_at(performance.show.dance.time).is_empty() {
     <div class="welcome">
       <p class="for-mouse">"Tap the plank," <br/> "and he'll dance."</p>
       <p class="for-touch">"Tap a pad," <br/> "and he'll dance."</p>
@@ -56,7 +59,7 @@ fn advice() -> Text {
     return "Lower him to reach the plank."
   }
 
-  step = performance.practicing else return ""
+  step = turn.practicing else return ""
   pulse = lesson_for(step).pulse
   "Your turn: point at the ring, and drum {keys.letter(pulse.finger)} at {pulse.tempo} bpm."
 }

@@ -1,4 +1,5 @@
 // The stage, where the doll dances on his plank.
+import ./commentary
 import ./figure { Figure }
 import ./hands
 import ./performance
@@ -8,6 +9,7 @@ import ./rules/hold { Hold }
 import ./rules/lessons { lesson_for }
 import ./rules/plank { Knock, Plank, tip_x }
 import ./scenery
+import ./turn
 
 const width = 1000.0
 const height = 640.0
@@ -38,13 +40,13 @@ pub view Stage() {
     <scenery.Stool/>
     <Board plank={dance.plank}/>
     <scenery.Clamp/>
-    <hands.Drumming plank={dance.plank} knocks={performance.recent.knocks} now={dance.time}/>
+    <hands.Drumming plank={dance.plank} knocks={commentary.recent.knocks} now={dance.time}/>
     <hands.Holding doll={dance.doll}/>
     <Figure doll={dance.doll}/>
-    if not performance.has_playback and performance.practicing is some(step) {
+    if not performance.has_playback and turn.practicing is some(step) {
       <Target spot={lesson_for(step).hold.pointer()} aim={performance.hold.pointer()}/>
     }
-    for knock in performance.recent.knocks.filter(knock => knock.source is :foot(_))
+    for knock in commentary.recent.knocks.filter(knock => knock.source is :foot(_))
         key (knock.time, knock.source) {
       <Spark knock={knock} plank={dance.plank} now={dance.time}/>
     }
