@@ -51,7 +51,7 @@ view Page() {
   <main
     class="dark"
     on.keydown={keys.press(event)}
-    on.pointerdown={presses.hear(event)}
+    on.pointerdown={_ = presses.admit(event)}
     on.pointerup={Speaker.wake()}
   >
     <header>

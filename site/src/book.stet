@@ -59,8 +59,9 @@ view Row(step: Step) {
 fn show_me(step: Step, click: PointerEvent) {
   performance.demonstrate(:one_step(step))
 
-  // On a phone, the book is a long way below the stage.
-  presses.show_stage(click)
+  // On a phone, the book is a long way below the stage. The guard keeps a double press from ending
+  // the demonstration, whether it lands on this button again or on what the scroll brings there.
+  presses.guard_and_show_stage(click)
 }
 
 action ask_to_clear() {

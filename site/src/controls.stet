@@ -20,9 +20,7 @@ pub view Pads() {
         class.lit={is_lit(finger)}
         aria-label={finger.label}
         aria-keyshortcuts={keys.letter(finger)}
-        on.pointerdown={
-          if event.button == 0 and not presses.is_second(event) { performance.tap(finger) }
-        }
+        on.pointerdown={if presses.admit(event) and event.button == 0 { performance.tap(finger) }}
         on.click={if event.click_count == 0 { performance.tap(finger) }}
       >
         <b>{keys.letter(finger)}</b>

@@ -125,5 +125,5 @@ action ask_to_delete(listing: Listing) {
 
 fn play(id: Str, is_loop: Bool, click: PointerEvent) {
   performance.play_again(id, is_loop, @counts_in)
-  presses.show_stage(click)
+  presses.guard_and_show_stage(click)
 }

@@ -26,7 +26,7 @@ pub view Stage() {
     // A mouse that only passes over the stage doesn't interrupt a demonstration or a replay.
     on.pointermove={if not performance.has_playback { follow(event) }}
     on.pointerdown={
-      if presses.is_second(event) { return }
+      if not presses.admit(event) { return }
       follow(event)
       if not event.touch and event.button == 0 { performance.tap(:rap) }
     }
