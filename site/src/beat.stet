@@ -1,6 +1,6 @@
 // The player's own finger and tempo. A demonstration drums with its lesson's instead.
 import ./rules/contact { Tap }
-import ./rules/show { Pulse, Tempo }
+import ./rules/pulse { Pulse, Tempo }
 
 pub var pulse = Pulse { finger: :rap, tempo: 130 }
 

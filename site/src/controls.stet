@@ -7,7 +7,7 @@ import ./keys
 import ./performance
 import ./presses
 import ./rules/contact { Tap }
-import ./rules/show { fastest_tempo, slowest_tempo }
+import ./rules/pulse { fastest_tempo, slowest_tempo }
 
 const lit_milliseconds = 120
 

@@ -10,8 +10,9 @@ import ./rules/contact { Tap }
 import ./rules/hold { Hold }
 import ./rules/lessons { Demonstration, Number }
 import ./rules/performer { Cue, Performer }
+import ./rules/pulse { Tempo }
 import ./rules/replay { Replay }
-import ./rules/show { Show, Tempo }
+import ./rules/show { Show }
 import ./speaker { Speaker }
 import ./turn
 

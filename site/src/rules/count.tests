@@ -1,6 +1,7 @@
 import ./hold { Hold }
 import ./plank
-import ./show { Pulse, played }
+import ./pulse { Pulse }
+import ./show { played }
 
 fn counted(edit show: Show, beat: Int) -> Events {
   var count = Count.start(beat, edit show), events = Events {}

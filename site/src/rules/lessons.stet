@@ -2,7 +2,7 @@
 // doll still has to dance the step for himself.
 import ./contact { Tap }
 import ./hold { Hold, Percent }
-import ./show { Pulse, Tempo }
+import ./pulse { Pulse, Tempo }
 import ./steps { Step }
 
 pub data Lesson { hold: Hold, pulse: Pulse }

@@ -3,8 +3,9 @@
 import ./contact { Tap }
 import ./hold { Hold }
 import ./playback { Playback }
+import ./pulse { Pulse }
 import ./recorder { Recorder }
-import ./show { Events, Pulse, Show }
+import ./show { Events, Show }
 
 // `hold` is how the stick is held now, by either of them.
 pub data Performer { hold: Hold = Hold {}, playback: Playback = :off, recorder: Recorder = :off }

@@ -1,7 +1,8 @@
 import ./contact { Tap }
 import ./plank
+import ./pulse { Pulse }
 import ./recorder { Recorder, recorded }
-import ./show { Pulse, account, played }
+import ./show { account, played }
 
 // What a player can do between two frames.
 type Act = tap(Tap) | move(Hold) | keep(Pulse?) | frame(u8)

@@ -1,10 +1,11 @@
-// The whole performance: the dance, and the caller who watches it.
+// The dance, and the caller who watches it and names its steps.
 import json { Json }
 import ./caller { Call, Caller, is_run_of }
 import ./contact { Contact, Tap }
 import ./dance { Dance, Snapshot, is_in_landing_order }
 import ./hold { Hold }
 import ./plank { Knock }
+import ./pulse { Pulse }
 import ./skeleton { Chain, Side }
 import ./steps { Motion, Move }
 
@@ -16,15 +17,6 @@ const fallen_drop = 130.0
 
 // A tap has missed him if no foot touches the plank within this many milliseconds.
 const missing_after = 1000
-
-pub const slowest_tempo = 80
-pub const fastest_tempo = 220
-
-// A steady beat, which the page drums by itself. The tempo is in beats a minute.
-pub type Tempo = Int where slowest_tempo <= it <= fastest_tempo
-pub data Pulse { finger: Tap, tempo: Tempo }
-
-pub fn Pulse.period(self) -> Int { 60000 / @tempo }
 
 // What happened in some stretch of time, oldest first.
 pub data Events { knocks: List<Knock> = [], moves: List<Move> = [], calls: List<Call> = [] }
@@ -71,6 +63,17 @@ spec fn flight(now: Dance, side: Side, was_flying: Bool) -> [Move] {
   ankle = leg.tip.pin - leg.upper.pin
   if was_flying or ankle.y > flying_drop or ankle.x.abs() < flying_reach { return [] }
   [Move { side, motion: if ankle.x > 0.0 { :fly_front } else { :fly_back }, time: now.time }]
+}
+
+// The knocks begin with this tap, if there is one, and the rest are his feet's.
+pub spec fn has_just_tap(knocks: [Knock], tap: Tap?) -> Bool {
+  (tap is none or knocks.size > 0) and every i, knock in knocks {
+    if i == 0 and tap is some(finger) {
+      knock.source == :hand(finger)
+    } else {
+      knock.source is :foot(_)
+    }
+  }
 }
 
 spec fn is_in_order(moves: [Move]) -> Bool {
@@ -123,7 +126,7 @@ pub fn Show.tap(edit self, finger: Tap) -> Events {
   Events { knocks: [@dance.tap(finger)] }
 }
 
-// A pulse counts from the latest tap, whoever made it, so it falls in behind the player.
+// This is where a kept beat is drummed, for the player or for a demonstration.
 pub fn Show.advance(edit self, hold: Hold, milliseconds: Int, pulse: Pulse? = none) -> Events {
   // It gives every knock that the dance made meanwhile, once and in order, and no others.
   claim identical(@dance.history, old @dance.history + result.knocks)
@@ -146,6 +149,9 @@ pub fn Show.advance(edit self, hold: Hold, milliseconds: Int, pulse: Pulse? = no
     }
   }
 
+  // In one millisecond, the beat makes just the tap that was due, as the recorder counts on.
+  claim if milliseconds == 1 { has_just_tap(result.knocks, old @due_tap(pulse)) }
+
   // With no beat and a steady stick, time alone never wakes him.
   claim if pulse is none and hold == old @dance.held {
     @dance.last_played == old @dance.last_played
@@ -160,16 +166,19 @@ pub fn Show.advance(edit self, hold: Hold, milliseconds: Int, pulse: Pulse? = no
         and every knock in events.knocks { knock.time - @dance.last_played < 5000 }
     }
 
-    if pulse is some(steady) and @is_due(steady) { events.add(@tap(steady.finger)) }
+    if @due_tap(pulse) is some(finger) { events.add(@tap(finger)) }
     events.add(@tick(hold))
   }
 
   events
 }
 
-pub fn Show.is_due(self, pulse: Pulse) -> Bool {
-  latest = @last_tap else return true
-  @dance.time - latest >= pulse.period()
+// The tap that a kept beat is about to make, if any. It counts from the latest tap, whoever made
+// it, so it falls in behind the player.
+pub fn Show.due_tap(self, pulse: Pulse?) -> Tap? {
+  steady = try pulse
+  if @last_tap is some(latest) and @dance.time - latest < steady.period() { return none }
+  steady.finger
 }
 
 fn Show.tick(edit self, hold: Hold) -> Events {

@@ -1,6 +1,6 @@
 // A squeezebox player who follows the drummer. Each tap brings the next beat of a jig, played at
 // the pace of the tapping.
-import ./show { fastest_tempo }
+import ./pulse { fastest_tempo }
 
 // This is "The Kesh", a traditional Irish jig. Each word is a beat of three notes, named as in ABC
 // notation, and a dash holds the note before it.
