@@ -26,8 +26,8 @@ view Mark(side: Side, motion: Motion) {
 // Either foot may lead a step. This shows the left one leading.
 pub view Pattern(step: Step) {
   <span class="marks">
-    for i, beat in pattern(step) key i {
-      match beat {
+    for i, move in pattern(step) key i {
+      match move {
         :lead(motion) => <Mark side={:left} motion={motion}/>
         :other(motion) => <Mark side={:right} motion={motion}/>
       }

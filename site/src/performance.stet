@@ -8,7 +8,7 @@ import ./commentary
 import ./repertoire
 import ./rules/contact { Tap }
 import ./rules/hold { Hold }
-import ./rules/lessons { Demonstration, Number }
+import ./rules/lessons { Demonstration, Routine }
 import ./rules/performer { Cue, Performer }
 import ./rules/pulse { Tempo }
 import ./rules/replay { Replay }
@@ -69,10 +69,10 @@ pub fn nudge_hold(up: Int, forward: Int) {
   @performer.hold = @performer.hold.nudged(up, forward)
 }
 
-pub fn demonstrate(number: Number) {
+pub fn demonstrate(routine: Routine) {
   prepare_playback()
-  @performer.playback = :demonstration(Demonstration { number, start: @show.dance.time })
-  if number is :one_step(step) { turn.practice(step) }
+  @performer.playback = :demonstration(Demonstration { routine, start: @show.dance.time })
+  if routine is :one_step(step) { turn.practice(step) }
 }
 
 pub fn play_again(id: Str, is_loop: Bool, is_counted_in: Bool) {

@@ -4,8 +4,8 @@ import ./steps { Move, pattern }
 // The call for a step that's danced all at once.
 fn danced(step: Step, time: Int) -> Call {
   var caller = Caller(), call: Call? = none
-  for beat in pattern(step) {
-    call = caller.hear(match beat {
+  for move in pattern(step) {
+    call = caller.hear(match move {
       :lead(motion) => Move { side: :left, motion, time }
       :other(motion) => Move { side: :right, motion, time }
     })

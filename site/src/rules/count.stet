@@ -6,7 +6,7 @@ import ./plank { Knock }
 import ./show { Events, Opening, Show }
 
 const beats = 4
-const longest_beat = 1000
+const longest_counted_beat = 1000
 
 // He hangs at rest over a still plank, so no swing that he was in can knock during the count.
 const aloft: Opening = hanging()
@@ -26,7 +26,7 @@ pub fn Count.start(beat: Int, edit show: Show) -> Count {
   claim result.beat == min(beat, 1000) and result.elapsed == 0
 
   show.jump_to(aloft)
-  Count { beat: min(beat, longest_beat) }
+  Count { beat: min(beat, longest_counted_beat) }
 }
 
 // How many milliseconds there are until the dance comes in.

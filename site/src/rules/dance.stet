@@ -193,6 +193,8 @@ fn swing(edit doll: Doll, edit board: Plank, sounds: [Sound], hold: Hold, alone:
   board.spring(tick_seconds)
 }
 
+// This is only for `tick`'s claim, and the page never runs it. A claim can't edit a value, so this
+// gives what `swing` would leave.
 fn swung(
   take doll: Doll,
   take board: Plank,
@@ -238,6 +240,8 @@ spec fn are_alike(a: Dance, b: Dance) -> Bool {
   identical(a.snapshot(), b.snapshot()) and a.time - a.last_played == b.time - b.last_played
 }
 
+// `tapped` and `ticked` are only for the claims below, and the page never runs them. They give the
+// dance that `tap` or `tick` would leave, since a claim can't edit one.
 fn tapped(take dance: Dance, tap: Tap) -> (Dance, Knock) {
   knock = dance.tap(tap)
   (dance, knock)

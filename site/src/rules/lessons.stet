@@ -47,19 +47,20 @@ const medley = [
   lesson(0, 0, :thump, medley_tempo),
 ]
 
-pub type Number = whole_dance | one_step(Step)
+// What a demonstration shows. The whole dance is the medley.
+pub type Routine = whole_dance | one_step(Step)
 
-// The page is playing this number by itself, and began at `start`.
-pub data Demonstration { number: Number, start: Int, has_shown_step: Bool = false }
+// The page is playing this routine by itself, and began at `start`.
+pub data Demonstration { routine: Routine, start: Int, has_shown_step: Bool = false }
 
 pub fn Demonstration.notice(edit self, danced: Step) {
-  if @number == :one_step(danced) { @has_shown_step = true }
+  if @routine == :one_step(danced) { @has_shown_step = true }
 }
 
 // This is none once the demonstration is over.
 pub fn Demonstration.lesson_at(self, time: Int) -> Lesson? {
   elapsed = time - @start
-  :one_step(step) = @number else return medley.get(elapsed / passage_milliseconds)
+  :one_step(step) = @routine else return medley.get(elapsed / passage_milliseconds)
   length = if @has_shown_step { lesson_milliseconds } else { longest_lesson }
   if elapsed >= length { return none }
   is_lifting = elapsed % lesson_milliseconds < lifting_milliseconds

@@ -2,7 +2,7 @@ import random
 import ./show { Show }
 
 fn is_shown(edit show: Show, step: Step) -> Bool {
-  demonstration = Demonstration { number: :one_step(step), start: show.dance.time }
+  demonstration = Demonstration { routine: :one_step(step), start: show.dance.time }
   while demonstration.lesson_at(show.dance.time) is some(now) {
     if show.advance(now.hold, 16, pulse: now.pulse).calls.any(call => call.step == step) {
       return true
@@ -26,7 +26,7 @@ test "each lesson brings out its step, whatever he was dancing before" {
 }
 
 test "the whole dance has shuffles, rolls and kicks, and ends after 64 beats" {
-  demonstration = Demonstration { number: :whole_dance, start: 0 }
+  demonstration = Demonstration { routine: :whole_dance, start: 0 }
   var show = Show(), families = Set<steps.Family>(), beats = 0
   while demonstration.lesson_at(show.dance.time) is some(now) {
     events = show.advance(now.hold, 16, pulse: now.pulse)
@@ -38,7 +38,7 @@ test "the whole dance has shuffles, rolls and kicks, and ends after 64 beats" {
 }
 
 test "a lesson runs over until its own step has been seen, but not for ever" {
-  var demonstration = Demonstration { number: :one_step(:slap_kick), start: 1000 }
+  var demonstration = Demonstration { routine: :one_step(:slap_kick), start: 1000 }
   demonstration.notice(:heel_kick)
   expect demonstration.lesson_at(25999) is not none and demonstration.lesson_at(26000) is none
   demonstration.notice(:slap_kick)

@@ -2,15 +2,15 @@
 // does the drumming, and has the stick.
 import ./count { Count }
 import ./hold { Hold }
-import ./lessons { Demonstration, Number }
+import ./lessons { Demonstration, Routine }
 import ./replay { Replay }
 import ./show { Events, Show }
 
 // `id` says which kept dance it is.
 pub type Playback = off | demonstration(Demonstration) | replay(id: Text, replay: Replay)
 
-pub fn Playback.demonstrated(self) -> Number? {
-  if self is :demonstration(demonstration) { demonstration.number } else { none }
+pub fn Playback.demonstrated(self) -> Routine? {
+  if self is :demonstration(demonstration) { demonstration.routine } else { none }
 }
 
 pub fn Playback.replayed_id(self) -> Text? {

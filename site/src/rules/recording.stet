@@ -4,10 +4,9 @@ import ./contact { Tap }
 import ./hold { Hold }
 import ./show { Opening }
 
-// A gap between taps that's shorter than this is no beat. With no others, the beat is the usual
-// one.
+// These are in milliseconds.
 const shortest_beat = 100
-const usual_beat = 500
+const fallback_beat = 500
 
 // Each `at` is in milliseconds from the first tap.
 pub data Stroke { at: Int, finger: Tap }
@@ -68,7 +67,8 @@ pub fn Recording.hold_at(self, moment: Int) -> Hold {
   if made == 0 { @opening.dance.hold() } else { @shifts[made - 1].hold }
 }
 
-// The median gap between taps.
+// A guess at the player's beat: the median gap between taps, or the longer of two middle ones. A
+// gap under `shortest_beat` is left out, and if that leaves none, it's `fallback_beat`.
 pub fn Recording.beat(self) -> Int {
   claim result >= 100
 
@@ -76,7 +76,7 @@ pub fn Recording.beat(self) -> Int {
     .filled_by(@strokes.size - 1, i => @strokes[i + 1].at - @strokes[i].at)
     .filter(gap => gap >= shortest_beat)
     .sorted()
-  if gaps.is_empty() { usual_beat } else { gaps[gaps.size / 2] }
+  if gaps.is_empty() { fallback_beat } else { gaps[gaps.size / 2] }
 }
 
 // A round of a loop ends one beat after the last tap, wherever the recording ended.

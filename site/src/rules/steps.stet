@@ -12,7 +12,7 @@ pub table Motion | is_contact: Bool | label: Str {
 pub data Move { side: Side, motion: Motion, time: Int }
 
 // Either foot may lead a step, so a pattern speaks of the foot that began it and of the other one.
-pub type Beat = lead(Motion) | other(Motion)
+pub type PatternMove = lead(Motion) | other(Motion)
 
 pub table Family | title: Str {
   shuffle        | "Shuffles"
@@ -32,7 +32,7 @@ pub table Step    | title: Str        | family: Family {
   mule_kick       | "Mule kick"       | :kick
 }
 
-pub table pattern(step: Step) -> List<Beat> {
+pub table pattern(step: Step) -> List<PatternMove> {
   :running_shuffle => [:lead(:toe), :other(:toe), :lead(:toe), :other(:toe)]
   :toe_shuffle     => [:lead(:toe), :lead(:toe), :other(:toe)]
   :heel_shuffle    => [:lead(:heel), :lead(:heel), :other(:heel)]
@@ -66,11 +66,16 @@ pub spec fn spells(moves: [Move], step: Step) -> Bool {
 pub fn matches(moves: [Move], step: Step) -> Bool {
   claim result == spells(moves, step)
 
-  beats = pattern(step)
-  if moves.size != beats.size { return false }
+  wanted = pattern(step)
+  if moves.size != wanted.size { return false }
   for i, move in moves {
-    beat: Beat = if move.side == moves[0].side { :lead(move.motion) } else { :other(move.motion) }
-    if beat != beats[i] { return false }
+    made: PatternMove = if move.side == moves[0].side {
+      :lead(move.motion)
+    } else {
+      :other(move.motion)
+    }
+
+    if made != wanted[i] { return false }
     if i > 0 and not (0 <= move.time - moves[i - 1].time <= longest_pause) { return false }
   }
 

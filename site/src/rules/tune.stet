@@ -15,16 +15,20 @@ const melody: List<Text> = [first_part, first_part, second_part, second_part].jo
 // There's one major chord for each beat.
 const chords = "GGDDCGGDGGDDCGDG".repeat(2) + "GGCGGGDDGGCGGDDG".repeat(2)
 
-// A tap that comes this soon after a beat is only an ornament. These are in milliseconds.
+// A tap that comes this soon after a beat is only an ornament. All of these are in milliseconds.
 const longest_ornament = 200
-const longest_beat = 900
-const usual_beat = 480
+
+// The pace is the length of a beat of the tune. A gap that's longer than the slowest is a rest.
+const opening_pace = 480
+const slowest_pace = 900
+
+// After a longer rest than this, the tune starts again.
 const longest_wait = 4000
 
 // `pitch` is a MIDI note number, and `delay` and `length` are in milliseconds.
 pub data Note { pitch: Int, delay: Int, length: Int, is_melody: Bool }
 
-pub type Accompanist { next_beat: Int = 0, pace: Int = usual_beat, last_played: Int? = none }
+pub type Accompanist { next_beat: Int = 0, pace: Int = opening_pace, last_played: Int? = none }
 
 pub fn Accompanist.new() -> Accompanist { Accompanist {} }
 
@@ -42,7 +46,7 @@ pub fn Accompanist.follow(edit self, time: Int) -> List<Note> {
   if @last_played is some(before) {
     gap = time - before
     if gap <= longest_ornament { return [] }
-    if gap <= longest_beat { @pace = gap }
+    if gap <= slowest_pace { @pace = gap }
     if gap > longest_wait { self = Accompanist() }
   }
 
