@@ -69,12 +69,8 @@ pub fn matches(moves: [Move], step: Step) -> Bool {
   wanted = pattern(step)
   if moves.size != wanted.size { return false }
   for i, move in moves {
-    made: PatternMove = if move.side == moves[0].side {
-      :lead(move.motion)
-    } else {
-      :other(move.motion)
-    }
-
+    is_lead = move.side == moves[0].side
+    made: PatternMove = if is_lead { :lead(move.motion) } else { :other(move.motion) }
     if made != wanted[i] { return false }
     if i > 0 and not (0 <= move.time - moves[i - 1].time <= longest_pause) { return false }
   }
