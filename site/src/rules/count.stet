@@ -1,5 +1,6 @@
 // Counts a dance in. Each knock is a real tap of the plank, which would set him dancing, so he's
 // held up out of its reach meanwhile.
+import json
 import ./contact { Tap }
 import ./hold { out_of_reach }
 import ./plank { Knock }
@@ -8,14 +9,10 @@ import ./show { Events, Opening, Show }
 const beats = 4
 const longest_counted_beat = 1000
 
-// He hangs at rest over a still plank, so no swing that he was in can knock during the count.
-const aloft: Opening = hanging()
-
-fn hanging() -> Opening {
-  var show = Show()
-  _ = show.advance(out_of_reach, 5000)
-  show.opening()
-}
+// He hangs at rest over a still plank, so no swing that he was in can knock during the count. The
+// pose takes five seconds of dance to reach, so it's kept in a file, which count.tests checks.
+const aloft_json: [u8] = embed "aloft.json"
+const aloft = json.decode<Opening>(aloft_json)
 
 // Both are in milliseconds.
 pub type Count { pub readonly beat: Int, pub readonly elapsed: Int = 0 }

@@ -3,6 +3,14 @@ import ./plank
 import ./pulse { Pulse }
 import ./show { played }
 
+// If how he moves is ever changed, aloft.json needs the JSON that this prints:
+//   stet eval -v site/src/rules/count.stet 'json.encode(hanging())'
+fn hanging() -> Opening { played(out_of_reach, none, 5000).opening() }
+
+test "the count's pose is, to the last bit, how he hangs after five seconds out of reach" {
+  expect json.encode(aloft) == json.encode(hanging())
+}
+
 fn counted(edit show: Show, beat: Int) -> Events {
   var count = Count.start(beat, edit show), events = Events {}
   while count.left() > 0 { events.add(count.tick(edit show)) }
