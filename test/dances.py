@@ -4,6 +4,7 @@ import sys
 
 sys.dont_write_bytecode = True
 from support.chromium import open_page
+from support.dances import play_first_dance, refuse_storage, until_dances_load
 
 # Gives frames for this long, and notes how he's drawn at each second. A dance is so touchy that the
 # least difference shows there. With `wanders`, the pointer moves in every frame.
@@ -21,15 +22,9 @@ DANCE = """async (seconds, frame, wanders) => {
   return poses;
 }"""
 
-
-def play_first_dance(tab):
-    tab.run("untilShown('#dances li')")
-    tab.run("document.querySelector('[aria-label=\"Play Dance 1\"]').click()")
-
-
 with open_page("frames.js") as tab:
     tab.run("untilDrawn()")
-    tab.run("untilShown('#dances > p')")
+    until_dances_load(tab)
     tab.run("flipSwitch('Sound')")
     tab.press("r")
     tab.run("flipSwitch('Keep the beat')")
@@ -49,9 +44,11 @@ with open_page("frames.js") as tab:
         tab.run(f"giveFrame({frame})")
     assert tab.run(f"({DANCE})(10, 50, false)") == danced[:10], "a count changes the dance"
 
-with open_page("frames.js", "no_storage.js") as tab:
+with open_page("frames.js", "refusals.js") as tab:
+    refuse_storage(tab, "open throws")
+    tab.reload_once_saved()
     tab.run("untilDrawn()")
-    tab.run("untilShown('#dances > p')")
+    until_dances_load(tab)
     tab.press("r")
     tab.press("f")
     danced = tab.run(f"({DANCE})(2, 50, true)")

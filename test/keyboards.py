@@ -4,6 +4,7 @@ import sys
 
 sys.dont_write_bytecode = True
 from support.chromium import open_page
+from support.dances import until_dances_load
 
 PLACES = ["KeyA", "KeyS", "KeyD", "KeyF", "KeyG", "KeyH", "KeyJ", "KeyK", "KeyL", "Semicolon"]
 PADS = [["Tick"], ["Pat"], ["Rap"], ["Thump"], [], [], ["Thump"], ["Rap"], ["Pat"], ["Tick"]]
@@ -42,7 +43,7 @@ R_KEYS = [
 
 with open_page("frames.js") as tab:
     tab.run("untilDrawn()")
-    tab.run("untilShown('#dances > p')")
+    until_dances_load(tab)
     for layout, key, place, pads, records in R_KEYS:
         for is_first_press in [True, False]:
             assert pads_struck(tab, key, place) == pads, f"{layout}: {key} strikes the wrong pad"

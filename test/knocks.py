@@ -1,10 +1,11 @@
 #!/usr/bin/env python3
-"""Records a dance from the built page, and compares each knock with the landing that was drawn."""
+"""Measures each knock that the built page sounds, and compares it with the drawn landing."""
 import itertools
 import sys
 
 sys.dont_write_bytecode = True
 from support.chromium import open_page
+from support.dances import play_first_dance, record_a_tap, until_dances_load
 
 with open_page("frames.js", "studio.js") as tab:
     tab.run("untilDrawn()")
@@ -15,7 +16,7 @@ with open_page("frames.js", "studio.js") as tab:
         seen.append({"source": "hand", "delay": 0})
         for _ in range(10):
             seen += tab.run("landingsInFrame(40)")
-    heard = tab.run("recording()")
+    heard = tab.run("measureKnocks()")
 
 assert len(heard) == len(seen), f"{len(seen)} taps and landings made {len(heard)} sounds"
 knocks = [sight | sound for sight, sound in zip(seen, heard)]
@@ -66,7 +67,7 @@ expect_of_pairs(
 with open_page("frames.js", "studio.js") as tab:
     tab.run("untilDrawn()")
     tab.press("a")
-    with_tune = tab.run("recording()")
+    with_tune = tab.run("measureKnocks()")
 
 assert len(with_tune) == 1, "the tune adds a knock of its own"
 assert with_tune[0]["energy"] > 1.05 * taps[0]["energy"], "the tune is inaudible"
@@ -76,14 +77,13 @@ def counted_in(frames):
     """Records a Tick, and at once plays it with a count. Every note falls with that first Tick."""
     with open_page("frames.js", "studio.js") as tab:
         tab.run("untilDrawn()")
-        tab.run("untilShown('#dances > p')")
-        for key in "rar":
-            tab.press(key)
+        until_dances_load(tab)
+        record_a_tap(tab, "a")
         tab.run("flipSwitch('Count me in')")
-        tab.run("document.querySelector('[aria-label=\"Play Dance 1\"]').click()")
+        play_first_dance(tab)
         for _ in range(frames):
             tab.run("giveFrame(50)")
-        return tab.run("recording()")
+        return tab.run("measureKnocks()")
 
 
 count = counted_in(40)

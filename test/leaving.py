@@ -4,6 +4,7 @@ import sys
 
 sys.dont_write_bytecode = True
 from support.chromium import open_page
+from support.dances import play_first_dance, until_dances_load
 
 
 def drum(tab, times):
@@ -23,7 +24,7 @@ def taps_in_three_seconds(tab):
 
 with open_page("frames.js") as tab:
     tab.run("untilDrawn()")
-    tab.run("untilShown('#dances > p')")
+    until_dances_load(tab)
     tab.press("r")
     drum(tab, 4)
 
@@ -36,5 +37,5 @@ with open_page("frames.js") as tab:
     drum(tab, 2)
     tab.press("r")
     assert tab.run("untilShown('#dances li p')").startswith("0:03 · ")
-    tab.run("document.querySelector('[aria-label=\"Play Dance 1\"]').click()")
+    play_first_dance(tab)
     assert taps_in_three_seconds(tab) == 6, "the recording didn't go on"

@@ -7,6 +7,7 @@ import time
 
 sys.dont_write_bytecode = True
 from support.chromium import open_page
+from support.dances import button, record_a_tap, until_dances_load
 
 STARTERS = ["Play Dance 1", "Loop Dance 1", "Show me the toe shuffle"]
 CONTROLS = "document.querySelectorAll('#stage, main :is(button, input, label)')"
@@ -46,17 +47,12 @@ def press(send, has_touch, place, moment, count):
             send("Input.dispatchMouseEvent", type=kind, **mouse)
 
 
-def button(label):
-    return f"document.querySelector('[aria-label=\"{label}\"]')"
-
-
 @contextlib.contextmanager
 def page_with_a_dance(has_touch):
     with open_page("frames.js") as tab:
         tab.send("Emulation.setTouchEmulationEnabled", enabled=has_touch)
-        tab.run("untilShown('#dances > p')")
-        for key in "rfr":
-            tab.press(key)
+        until_dances_load(tab)
+        record_a_tap(tab)
         tab.run("untilShown('#dances li')")
         yield tab
 

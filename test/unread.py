@@ -4,24 +4,14 @@ import sys
 
 sys.dont_write_bytecode = True
 from support.chromium import open_page
+from support.dances import allow_storage, button, listed, record_a_tap, refuse_storage
 
 NONE_YET = "None yet. Press Record, and then drum."
 UNREAD = "This browser couldn't read your dances. Reload to try again."
 BUTTONS = "[...document.querySelectorAll('button')]"
-LINES = "[...document.querySelectorAll('#dances > p, #dances h3')].map(line => line.textContent)"
 
 
-def lines(tab):
-    tab.run("untilShown('#dances > p, #dances h3')")
-    return tab.run(LINES)
-
-
-def record(tab):
-    for key in "rfr":
-        tab.press(key)
-
-
-def reload(tab):
+def reload(tab, refusal):
     """There are dances by now, so the visit that's ending mustn't have denied it."""
     assert NONE_YET not in tab.run("[...everSaid]"), f"{refusal}: the page said there were none"
     tab.reload_once_saved()
@@ -29,26 +19,26 @@ def reload(tab):
 
 for refusal in ["open throws", "open fails", "reading throws", "reading is cut off"]:
     with open_page("frames.js", "refusals.js") as tab:
-        assert lines(tab) == [NONE_YET]
+        assert listed(tab) == [NONE_YET]
         for _ in range(3):
-            record(tab)
+            record_a_tap(tab)
         tab.reload_once_saved()
-        assert lines(tab) == ["Dance 3", "Dance 2", "Dance 1"], lines(tab)
+        assert listed(tab) == ["Dance 3", "Dance 2", "Dance 1"], listed(tab)
 
-        tab.run(f"sessionStorage.refusal = '{refusal}'")
-        reload(tab)
-        assert lines(tab) == [UNREAD], f"{refusal}: {lines(tab)}"
+        refuse_storage(tab, refusal)
+        reload(tab, refusal)
+        assert listed(tab) == [UNREAD], f"{refusal}: {listed(tab)}"
 
         # Deleting what was recorded meanwhile leaves an empty list too.
-        tab.run("sessionStorage.clear()")
-        record(tab)
-        assert lines(tab) == [UNREAD, "Dance 1"], f"{refusal}: {lines(tab)}"
-        tab.run("document.querySelector('[aria-label=\"Delete Dance 1\"]').click()")
+        allow_storage(tab)
+        record_a_tap(tab)
+        assert listed(tab) == [UNREAD, "Dance 1"], f"{refusal}: {listed(tab)}"
+        tab.run(f"{button('Delete Dance 1')}.click()")
         tab.run("untilShown('dialog[open]')")
         tab.run(f"{BUTTONS}.find(button => button.innerText === 'Delete it').click()")
         tab.run("untilShown('#dances ul:not(:has(li))')")
-        assert lines(tab) == [UNREAD], f"{refusal}: {lines(tab)}"
+        assert listed(tab) == [UNREAD], f"{refusal}: {listed(tab)}"
 
-        record(tab)
-        reload(tab)
-        assert sorted(lines(tab)) == ["Dance 1", "Dance 1", "Dance 2", "Dance 3"], lines(tab)
+        record_a_tap(tab)
+        reload(tab, refusal)
+        assert sorted(listed(tab)) == ["Dance 1", "Dance 1", "Dance 2", "Dance 3"], listed(tab)

@@ -37,8 +37,8 @@
     };
   };
 
-  window.recording = async () => {
-    if (started > mostKnocks) throw new Error(`${started} knocks are too many to record`);
+  window.measureKnocks = async () => {
+    if (started > mostKnocks) throw new Error(`${started} knocks are too many to measure`);
     const buffer = await room.startRendering();
     const second = (channel, i) => buffer.getChannelData(channel).slice(i * rate, (i + 1) * rate);
     return Array.from({ length: started }, (_, i) => measure(second(0, i + 1), second(1, i + 1)));
