@@ -95,7 +95,7 @@ fn Recorder.tick(edit self, edit show: Show, hold: Hold, pulse: Pulse?) -> Event
         == (made.length >= 120000 or show.dance.time - show.dance.last_played >= 5000)
   }
 
-  events = show.advance(hold, 1, pulse: pulse)
+  events = show.drum_and_tick(hold, pulse)
   if edit self is :running(made) {
     made.add_moment(hold, events.calls.size)
     lull = show.dance.time - show.dance.last_played

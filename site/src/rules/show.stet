@@ -126,7 +126,6 @@ pub fn Show.tap(edit self, finger: Tap) -> Events {
   Events { knocks: [@dance.tap(finger)] }
 }
 
-// This is where a kept beat is drummed, for the player or for a demonstration.
 pub fn Show.advance(edit self, hold: Hold, milliseconds: Int, pulse: Pulse? = none) -> Events {
   // It gives every knock that the dance made meanwhile, once and in order, and no others.
   claim identical(@dance.history, old @dance.history + result.knocks)
@@ -149,9 +148,6 @@ pub fn Show.advance(edit self, hold: Hold, milliseconds: Int, pulse: Pulse? = no
     }
   }
 
-  // In one millisecond, the beat makes just the tap that was due, as the recorder counts on.
-  claim if milliseconds == 1 { has_just_tap(result.knocks, old @due_tap(pulse)) }
-
   // With no beat and a steady stick, time alone never wakes him.
   claim if pulse is none and hold == old @dance.held {
     @dance.last_played == old @dance.last_played
@@ -166,10 +162,24 @@ pub fn Show.advance(edit self, hold: Hold, milliseconds: Int, pulse: Pulse? = no
         and every knock in events.knocks { knock.time - @dance.last_played < 5000 }
     }
 
-    if @due_tap(pulse) is some(finger) { events.add(@tap(finger)) }
-    events.add(@tick(hold))
+    events.add(@drum_and_tick(hold, pulse))
   }
 
+  events
+}
+
+// One millisecond, and the only place where a kept beat is drummed.
+pub fn Show.drum_and_tick(edit self, hold: Hold, pulse: Pulse?) -> Events {
+  claim has_just_tap(result.knocks, old @due_tap(pulse))
+  claim identical(@dance.history, old @dance.history + result.knocks)
+  claim @dance.time == old @dance.time + 1
+  claim every knock in result.knocks { knock.time == old @dance.time }
+  claim @caller.moves == old @caller.moves + result.moves
+  claim @caller.calls == old @caller.calls + result.calls
+
+  finger = @due_tap(pulse) else return @tick(hold)
+  var events = @tap(finger)
+  events.add(@tick(hold))
   events
 }
 
