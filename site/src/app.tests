@@ -1,7 +1,7 @@
 // These tests use the browser's real Web Audio.
 import test_tabs { BoundingBox, BrowserTab, becomes_true, css, open_tab, wait }
 import ./driving { open_slowly, record_a_tap }
-import ./reading { count_number, hint, listed, sign, welcome }
+import ./reading { count_number, hint, listed, playing, sign, welcome }
 
 with test_tabs
 
@@ -19,6 +19,32 @@ test "he dances with the sound and the tune on" {
   tab = open_tab("/")
   tab.click("Watch a dance")
   expect becomes_true(8s, () => tab.count(css("#tape .named")) >= 2)
+}
+
+test "README.md's example does what it says" {
+  set_time_limit(120s)
+  tab = open_slowly()
+  expect welcome(tab) == "Tap the plank, and he'll dance."
+  for _ in 0..3 {
+    tab.press("f")
+    wait(500ms)
+  }
+
+  expect tab.texts(css("#tape .heel")).has("H") and tab.texts(css("#tape .toe")).has("T")
+  tab.press("r")
+  expect sign(tab) == "Waiting for a tap"
+  for _ in 0..6 {
+    tab.press("f")
+    wait(500ms)
+  }
+
+  expect sign(tab) == "Recording 0:03"
+  danced = tab.attribute(css("#doll .leg.left .tip"), "transform")
+  tab.press("r")
+  expect sign(tab) == "Kept as Dance 1" and listed(tab) == ["Dance 1"]
+  tab.click("Play Dance 1")
+  expect hint(tab) == playing
+  expect becomes_true(4s, () => tab.attribute(css("#doll .leg.left .tip"), "transform") == danced)
 }
 
 test "pressing things at random breaks nothing" {
